@@ -1,0 +1,19 @@
+// Turns each request into the effect that it would have, without changing anything.
+import ./lookup { follow }
+import ./reasons { Reason }
+import ./store { Addition, Content, Effect, Store }
+
+// Plans a new entry, along with any folders above it that are missing. It returns none if a folder
+// is wanted and is already there.
+pub fn add_with_parents(store: Store, path: Str, take content: Content) -> Effect? fails Reason {
+  gap = match follow(store, path) {
+    :missing(gap) => gap
+    :found(id) if content is :folder and store.node(id).content is :folder => return none
+    :found(_) => fail :exists
+  }
+
+  // There's no going back up from a folder that isn't there.
+  if gap.below.has("..") { fail :missing }
+  if gap.below.last() == "." and content is not :folder { fail :is_folder }
+  :add(Addition { place: gap.place, below: gap.below.filter(name => name != "."), content })
+}

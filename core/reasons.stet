@@ -1,0 +1,8 @@
+// Why an operation was refused.
+pub table Reason | message: Str {
+  missing        | "no such file or folder"
+  exists         | "it already exists"
+  not_folder     | "not a folder"
+  is_folder      | "it's a folder"
+  invalid        | "the path can't be used for that"
+}

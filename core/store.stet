@@ -1,0 +1,103 @@
+// Holds a tree's entries by id, and keeps its books. It never interprets a path.
+//
+// A change is described as an Effect. `refusal` says whether it may happen, and `apply` can't fail,
+// so no change is ever half made.
+import ./reasons { Reason }
+
+pub type NodeId = distinct Int
+
+pub const root = NodeId(0)
+
+// A name in a folder, which needn't be in use.
+pub data Place { folder: NodeId, name: Text }
+
+pub type Content = folder | file(List<u8>)
+
+pub fn Content.size(self) -> Size {
+  if self is :file(bytes) { bytes.size } else { 0 }
+}
+
+pub data Node { content: Content, place: Place?, children: Map<Text, NodeId> = Map() }
+
+// A new entry. It goes at `place`, or if there are names `below`, at the end of a chain of new
+// folders that starts there.
+pub data Addition { place: Place, below: List<Text> = [], content: Content }
+
+pub type Effect = | add(Addition)
+
+pub type Store { nodes: Map<NodeId, Node>, next_id: Int, pub readonly used: Size }
+  claim @used == @nodes.values().sum(node => node.content.size())
+  claim every id, _ in @nodes { Int(id) < @next_id }
+  // A folder and its entries agree about each name.
+  claim every id, node in @nodes {
+    if node.place is some(place) { entry_at(@nodes, place) == id }
+  }
+  claim every folder, parent in @nodes {
+    every name, id in parent.children {
+      parent.content is :folder
+        and @nodes.get(id) is some(node)
+        and node.place is some(place)
+        and place.folder == folder
+        and place.name == name
+    }
+  }
+
+fn entry_at(nodes: Map<NodeId, Node>, place: Place) -> NodeId? {
+  (try nodes.get(place.folder)).children.get(place.name)
+}
+
+pub fn Store.new() -> Store {
+  var nodes = Map<NodeId, Node>()
+  nodes[root] = Node { content: :folder, place: none }
+  Store { nodes, next_id: 1, used: 0 }
+}
+
+pub fn Store.node(self, id: NodeId) -> read Node { @nodes[id] }
+
+pub fn Store.at(self, place: Place) -> NodeId? { entry_at(@nodes, place) }
+
+// Returns why an effect can't be applied, or none if it can.
+pub fn Store.refusal(self, effect: Effect) -> Reason? {
+  match effect {
+    :add(addition) => @refusal_to_name(addition.place)
+  }
+}
+
+fn Store.refusal_to_name(self, place: Place) -> Reason? {
+  folder = @nodes.get(place.folder) else return :missing
+  if folder.content is not :folder { return :not_folder }
+  if folder.children.has(place.name) { :exists } else { none }
+}
+
+pub fn Store.apply(edit self, take effect: Effect) {
+  proved require @refusal(effect) is none
+
+  match take effect {
+    :add(addition) => @add(addition)
+  }
+}
+
+fn Store.add(edit self, take addition: Addition) {
+  proved require @refusal_to_name(addition.place) is none
+
+  Addition { place, below, content } = take addition
+  var next = place
+  for name in below {
+    invariant @refusal_to_name(next) is none
+
+    next = Place { folder: @insert(next, :folder), name }
+  }
+
+  _ = @insert(next, content)
+}
+
+fn Store.insert(edit self, place: Place, take content: Content) -> NodeId {
+  proved require @refusal_to_name(place) is none
+
+  id = NodeId(@next_id)
+  @next_id += 1
+  @used += content.size()
+  @nodes[place.folder].children[place.name] = id
+  @nodes[id] = Node { content, place }
+  id
+}
