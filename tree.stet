@@ -14,6 +14,11 @@ pub fn Tree.add_file(edit self, path: Str, bytes: [u8]) fails Error {
   @add(path, :file(copy bytes))
 }
 
+// Adds a symbolic link. A relative target starts at the folder that holds the link.
+pub fn Tree.add_link(edit self, path: Str, target: Str) fails Error {
+  @add(path, plans.link_to(target) catch reason { fail Error { path, reason } })
+}
+
 fn Tree.add(edit self, path: Str, take content: Content) fails Error {
   claim if fails { identical(self, old self) }
 
@@ -28,6 +33,13 @@ pub fn Tree.read(self, path: Str) -> List<u8> fails Error {
   id = lookup.find(@store, path) catch reason { fail Error { path, reason } }
   :file(bytes) = @store.node(id).content else fail Error { path, reason: :is_folder }
   bytes
+}
+
+// Returns a link's target, as it was written.
+pub fn Tree.read_link(self, path: Str) -> Text fails Error {
+  id = lookup.find(@store, path, :keep) catch reason { fail Error { path, reason } }
+  :link(target) = @store.node(id).content else fail Error { path, reason: :not_link }
+  target
 }
 
 // Returns the number of bytes in all the files.

@@ -1,20 +1,43 @@
-// Works out where a path leads, one name at a time.
+// Works out where a path leads, one name at a time, as a Unix kernel does. So ".." after a link is
+// the folder above the link's target, and not the folder that holds the link.
 import ./paths
 import ./reasons { Reason }
 import ./store { NodeId, Place, Store, root }
 
 // The first name on a path that isn't there, and the steps that would have followed it.
-pub data Gap { place: Place, below: List<Text> }
+// `is_link_target` says that the name came from a link, which therefore dangles.
+pub data Gap { place: Place, below: List<Text>, is_link_target: Bool }
 
 pub type End = found(NodeId) | missing(Gap)
 
+// What to do if the path's last name is a link. Those before it are always followed.
+pub type LastLink = follow | keep
+
+type Step = name(Str) | end_of_link(NodeId)
+
 // A relative path starts at the root, as an absolute one does.
-pub fn follow(store: Store, path: Str) -> End fails Reason {
+pub fn follow(store: Store, path: Str, last_link: LastLink = :follow) -> End fails Reason {
+  claim terminates
+
   if path.is_empty() { fail :missing }
   if path.has('\0') { fail :invalid }
 
-  var at = root, pending = paths.names(path).reversed()
-  while pending.pop() is some(name) {
+  // Where each link met so far leads, or none while its target is still being walked. To meet one
+  // again in that time is a loop. Each link is walked only once, so no limit on links is needed,
+  // even if their targets name each other many times over.
+  var targets = Map<NodeId, NodeId?>()
+  var at = root, pending = steps_in_reverse(path)
+  while pending.pop() is some(step) {
+    decreases (store.ids().count(id => not targets.has(id)), pending.size)
+
+    name = match step {
+      :name(text) => text
+      :end_of_link(link) => {
+        targets[link] = at
+        continue
+      }
+    }
+
     folder = store.node(at)
     if folder.content is not :folder { fail :not_folder }
     if name == "." { continue }
@@ -23,17 +46,42 @@ pub fn follow(store: Store, path: Str) -> End fails Reason {
       continue
     }
 
-    at = folder.children.get(name) else {
-      below = pending.reversed().map(step => copy step)
-      return :missing(Gap { place: Place { folder: at, name }, below })
+    child = folder.children.get(name) else return :missing(gap_at(at, name, pending))
+    :link(target) = store.node(child).content else {
+      at = child
+      continue
+    }
+
+    if last_link == :keep and pending.is_empty() { return :found(child) }
+    if targets.get(child) is some(known) {
+      at = known else fail :link_loop
+    } else {
+      targets[child] = none
+      pending.push(:end_of_link(child))
+      pending.append(steps_in_reverse(target))
+      if target.starts_with("/") { at = root }
     }
   }
 
   :found(at)
 }
 
+fn steps_in_reverse(path: Str) -> List<Step> {
+  paths.names(path).reversed().map(name => Step.name(name))
+}
+
+fn gap_at(folder: NodeId, name: Str, pending: [Step]) -> Gap {
+  var below = List<Text>()
+  for step in reverse pending {
+    if step is :name(next) { below.push(next) }
+  }
+
+  is_link_target = pending.any(step => step is :end_of_link(_))
+  Gap { place: Place { folder, name }, below, is_link_target }
+}
+
 // Returns the entry at a path, which has to exist.
-pub fn find(store: Store, path: Str) -> NodeId fails Reason {
-  :found(id) = follow(store, path) else fail :missing
+pub fn find(store: Store, path: Str, last_link: LastLink = :follow) -> NodeId fails Reason {
+  :found(id) = follow(store, path, last_link) else fail :missing
   id
 }

@@ -6,14 +6,23 @@ import ./store { Addition, Content, Effect, Store }
 // Plans a new entry, along with any folders above it that are missing. It returns none if a folder
 // is wanted and is already there.
 pub fn add_with_parents(store: Store, path: Str, take content: Content) -> Effect? fails Reason {
-  gap = match follow(store, path) {
+  gap = match follow(store, path, if content is :folder { :follow } else { :keep }) {
     :missing(gap) => gap
     :found(id) if content is :folder and store.node(id).content is :folder => return none
     :found(_) => fail :exists
   }
 
+  // Like `mkdir -p`, this doesn't make what a dangling link points to.
+  if gap.is_link_target { fail :exists }
+
   // There's no going back up from a folder that isn't there.
   if gap.below.has("..") { fail :missing }
   if gap.below.last() == "." and content is not :folder { fail :is_folder }
   :add(Addition { place: gap.place, below: gap.below.filter(name => name != "."), content })
+}
+
+// A link's target needn't exist, but it has to be a path.
+pub fn link_to(target: Str) -> Content fails Reason {
+  if target.is_empty() or target.has('\0') { fail :invalid }
+  :link(target)
 }

@@ -11,7 +11,7 @@ pub const root = NodeId(0)
 // A name in a folder, which needn't be in use.
 pub data Place { folder: NodeId, name: Text }
 
-pub type Content = folder | file(List<u8>)
+pub type Content = folder | file(List<u8>) | link(Text)
 
 pub fn Content.size(self) -> Size {
   if self is :file(bytes) { bytes.size } else { 0 }
@@ -53,6 +53,8 @@ pub fn Store.new() -> Store {
 }
 
 pub fn Store.node(self, id: NodeId) -> read Node { @nodes[id] }
+
+pub spec fn Store.ids(self) -> [NodeId] { @nodes.entry_list().map(entry => entry.key) }
 
 pub fn Store.at(self, place: Place) -> NodeId? { entry_at(@nodes, place) }
 
