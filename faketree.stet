@@ -2,18 +2,42 @@
 
 pub module
 
-part tree
+part tree, run
 
-import ./core/lookup
+import ./core/lookup { LastLink }
 import ./core/plans
 import ./core/reasons
-import ./core/store { Content, Store }
+import ./core/store { Content, Effect, NodeId, Store }
 
 pub type Reason = reasons.Reason
 
+// The kinds of call, each named for its method.
+pub type Operation =
+  | start
+  | read
+  | read_link
+  | list
+  | stat
+  | write
+  | make_folder
+  | make_folders
+  | make_link
+
 // A refused operation. The path is the one that the caller gave.
-pub data Error { path: Text, reason: Reason }
+pub data Error { operation: Operation, path: Text, reason: Reason }
 
 Error is Shown {
-  fn text(self) -> Text { "{@path}: {@reason.message}" }
+  fn text(self) -> Text { "{@operation.name} {@path}: {@reason.message}" }
+}
+
+pub type Kind = folder | file | link
+
+// The size of a folder or a link is 0, since only files take up space.
+pub data Stat { kind: Kind, size: Size }
+
+// An operation as its caller asked for it.
+data Call { operation: Operation, path: Text }
+
+fn Call.error(self, reason: Reason) -> Error {
+  Error { operation: @operation, path: @path, reason }
 }

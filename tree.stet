@@ -2,45 +2,80 @@
 part of faketree
 
 pub type Tree { store: Store }
+  claim every method {
+    if fails { identical(self, old self) }
+  }
 
 // Returns a tree that has only its root folder, "/".
 pub fn Tree.new() -> Tree { Tree { store: Store.new() } }
 
 // Adds a folder, unless it's already there. Like the other `add_` methods, it also adds any missing
 // folders above it.
-pub fn Tree.add_folder(edit self, path: Str) fails Error { @add(path, :folder) }
+pub fn Tree.add_folder(edit self, path: Str) fails Error {
+  @add(Call { operation: :make_folders, path }, :folder)
+}
 
 pub fn Tree.add_file(edit self, path: Str, bytes: [u8]) fails Error {
-  @add(path, :file(copy bytes))
+  @add(Call { operation: :write, path }, :file(copy bytes))
 }
 
 // Adds a symbolic link. A relative target starts at the folder that holds the link.
 pub fn Tree.add_link(edit self, path: Str, target: Str) fails Error {
-  @add(path, plans.link_to(target) catch reason { fail Error { path, reason } })
+  call = Call { operation: :make_link, path }
+  @add(call, plans.link_to(target) catch reason { fail call.error(reason) })
 }
 
-fn Tree.add(edit self, path: Str, take content: Content) fails Error {
-  claim if fails { identical(self, old self) }
-
-  plan = plans.add_with_parents(@store, path, content) catch reason { fail Error { path, reason } }
+fn Tree.add(edit self, call: Call, take content: Content) fails Error {
+  plan = plans.add_with_parents(@store, call.path, content) catch reason { fail call.error(reason) }
   effect = plan else return
-  if @store.refusal(effect) is some(reason) { fail Error { path, reason } }
+  if @store.refusal(effect) is some(reason) { fail call.error(reason) }
   @store.apply(effect)
 }
 
 // Returns the bytes of the file that a path leads to.
 pub fn Tree.read(self, path: Str) -> List<u8> fails Error {
-  id = lookup.find(@store, path) catch reason { fail Error { path, reason } }
-  :file(bytes) = @store.node(id).content else fail Error { path, reason: :is_folder }
+  call = Call { operation: :read, path }
+  :file(bytes) = @store.node(@find(call, :follow)).content else fail call.error(:is_folder)
   bytes
 }
 
 // Returns a link's target, as it was written.
 pub fn Tree.read_link(self, path: Str) -> Text fails Error {
-  id = lookup.find(@store, path, :keep) catch reason { fail Error { path, reason } }
-  :link(target) = @store.node(id).content else fail Error { path, reason: :not_link }
+  call = Call { operation: :read_link, path }
+  :link(target) = @store.node(@find(call, :keep)).content else fail call.error(:not_link)
   target
 }
 
+// Returns the names in a folder, sorted by their bytes.
+pub fn Tree.list(self, path: Str) -> List<Text> fails Error {
+  call = Call { operation: :list, path }
+  folder = @store.node(@find(call, :follow))
+  if folder.content is not :folder { fail call.error(:not_folder) }
+  folder.children.keys().sorted()
+}
+
+// Describes what a path leads to, or returns none if nothing is there.
+pub fn Tree.stat(self, path: Str) -> Stat? fails Error { @describe(path, :follow) }
+
+// Like `stat`, but if the path's last name is a link, it describes the link.
+pub fn Tree.stat_no_follow(self, path: Str) -> Stat? fails Error { @describe(path, :keep) }
+
 // Returns the number of bytes in all the files.
 pub fn Tree.used_space(self) -> Size { @store.used }
+
+fn Tree.describe(self, path: Str, last_link: LastLink) -> Stat? fails Error {
+  call = Call { operation: :stat, path }
+  id = @find(call, last_link) catch Error { reason: :missing, .. } { return none }
+  node = @store.node(id)
+  kind: Kind = match node.content {
+    :folder => :folder
+    :file(_) => :file
+    :link(_) => :link
+  }
+
+  Stat { kind, size: node.content.size() }
+}
+
+fn Tree.find(self, call: Call, last_link: LastLink) -> NodeId fails Error {
+  lookup.find(@store, call.path, last_link) catch reason { fail call.error(reason) }
+}

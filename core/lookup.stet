@@ -85,3 +85,26 @@ pub fn find(store: Store, path: Str, last_link: LastLink = :follow) -> NodeId fa
   :found(id) = follow(store, path, last_link) else fail :missing
   id
 }
+
+// The name that a path ends with, for an operation on the name itself and not on what it leads to.
+// `wants_folder` says that the path ended with a slash.
+pub data Slot { place: Place, occupant: NodeId?, wants_folder: Bool }
+
+// The folder that holds the name has to exist. Returns none for a path such as "/" or "a/..", which
+// leads to a folder without naming it.
+pub fn slot(store: Store, path: Str) -> Slot? fails Reason {
+  if not paths.ends_with_name(path) {
+    _ = find(store, path)
+    return none
+  }
+
+  wants_folder = path.ends_with("/")
+  match follow(store, paths.without_end_slashes(path), :keep) {
+    :found(id) => {
+      place = store.node(id).place else panic("what was found by its name has one")
+      Slot { place, occupant: id, wants_folder }
+    }
+    :missing(gap) if gap.below.is_empty() => Slot { place: gap.place, occupant: none, wants_folder }
+    :missing(_) => fail :missing
+  }
+}

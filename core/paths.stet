@@ -8,6 +8,19 @@ pub fn names(path: Str) -> List<Str> {
   steps
 }
 
+// Whether a path ends with an entry's own name, unlike "/", "a/." and "a/..".
+pub fn ends_with_name(path: Str) -> Bool {
+  last = path.split('/').filter(name => not name.is_empty()).last() else return false
+  last != "." and last != ".."
+}
+
+// The root keeps its slash.
+pub fn without_end_slashes(path: Str) -> Str {
+  var rest = path
+  while rest.size > 1 and rest.strip_suffix("/") is some(shorter) { rest = shorter }
+  rest
+}
+
 test names {
   "/"        => ["."]
   "a//b"     => ["a", "b"]

@@ -1,7 +1,7 @@
 // Turns each request into the effect that it would have, without changing anything.
 import ./lookup { follow }
 import ./reasons { Reason }
-import ./store { Addition, Content, Effect, Store }
+import ./store { Addition, Content, Effect, Splice, Store }
 
 // Plans a new entry, along with any folders above it that are missing. It returns none if a folder
 // is wanted and is already there.
@@ -25,4 +25,23 @@ pub fn add_with_parents(store: Store, path: Str, take content: Content) -> Effec
 pub fn link_to(target: Str) -> Content fails Reason {
   if target.is_empty() or target.has('\0') { fail :invalid }
   :link(target)
+}
+
+// Plans a new entry in a folder that exists. A link at its path isn't followed, even if it dangles.
+pub fn add(store: Store, path: Str, take content: Content) -> Effect fails Reason {
+  slot = lookup.slot(store, path) else fail :exists
+  if slot.occupant is not none { fail :exists }
+  if slot.wants_folder and content is not :folder { fail :missing }
+  :add(Addition { place: slot.place, content })
+}
+
+// Plans to create or overwrite the file that a path leads to. A dangling link gets its target made.
+pub fn write(store: Store, path: Str, bytes: [u8]) -> Effect fails Reason {
+  match follow(store, path) {
+    :found(file) => :splice(Splice { file, size: bytes.size, bytes: copy bytes })
+    :missing(gap) => {
+      if not gap.below.is_empty() { fail :missing }
+      :add(Addition { place: gap.place, content: :file(copy bytes) })
+    }
+  }
 }

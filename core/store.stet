@@ -8,6 +8,9 @@ pub type NodeId = distinct Int
 
 pub const root = NodeId(0)
 
+// The largest Size.
+const no_quota = 1 << 56
+
 // A name in a folder, which needn't be in use.
 pub data Place { folder: NodeId, name: Text }
 
@@ -23,10 +26,21 @@ pub data Node { content: Content, place: Place?, children: Map<Text, NodeId> = M
 // folders that starts there.
 pub data Addition { place: Place, below: List<Text> = [], content: Content }
 
-pub type Effect = | add(Addition)
+// A change to a file, which is first cut or padded with zeros to `size`, and then has `bytes`
+// written at the offset `at`.
+pub data Splice { file: NodeId, size: Size, at: Size = 0, bytes: List<u8> = [] }
+  where at + bytes.size <= size
 
-pub type Store { nodes: Map<NodeId, Node>, next_id: Int, pub readonly used: Size }
+pub type Effect = add(Addition) | splice(Splice)
+
+pub type Store {
+  nodes: Map<NodeId, Node>,
+  next_id: Int,
+  pub readonly used: Size,
+  pub readonly quota: Size,
+}
   claim @used == @nodes.values().sum(node => node.content.size())
+  claim @used <= @quota
   claim every id, _ in @nodes { Int(id) < @next_id }
   // A folder and its entries agree about each name.
   claim every id, node in @nodes {
@@ -49,7 +63,12 @@ fn entry_at(nodes: Map<NodeId, Node>, place: Place) -> NodeId? {
 pub fn Store.new() -> Store {
   var nodes = Map<NodeId, Node>()
   nodes[root] = Node { content: :folder, place: none }
-  Store { nodes, next_id: 1, used: 0 }
+  Store { nodes, next_id: 1, used: 0, quota: no_quota }
+}
+
+pub fn Store.set_quota(edit self, quota: Size) fails Reason {
+  if @used > quota { fail :full }
+  @quota = quota
 }
 
 pub fn Store.node(self, id: NodeId) -> read Node { @nodes[id] }
@@ -61,8 +80,20 @@ pub fn Store.at(self, place: Place) -> NodeId? { entry_at(@nodes, place) }
 // Returns why an effect can't be applied, or none if it can.
 pub fn Store.refusal(self, effect: Effect) -> Reason? {
   match effect {
-    :add(addition) => @refusal_to_name(addition.place)
+    :add(addition) =>
+      @refusal_to_name(addition.place) else @refusal_to_grow(addition.content.size())
+    :splice(splice) => @refusal_to_splice(splice)
   }
+}
+
+fn Store.refusal_to_grow(self, extra: Int) -> Reason? {
+  if extra > @quota - @used { :full } else { none }
+}
+
+fn Store.refusal_to_splice(self, splice: Splice) -> Reason? {
+  node = @nodes.get(splice.file) else return :missing
+  :file(bytes) = node.content else return :is_folder
+  @refusal_to_grow(splice.size - bytes.size)
 }
 
 fn Store.refusal_to_name(self, place: Place) -> Reason? {
@@ -76,11 +107,13 @@ pub fn Store.apply(edit self, take effect: Effect) {
 
   match take effect {
     :add(addition) => @add(addition)
+    :splice(splice) => @splice(splice)
   }
 }
 
 fn Store.add(edit self, take addition: Addition) {
   proved require @refusal_to_name(addition.place) is none
+  proved require @refusal_to_grow(addition.content.size()) is none
 
   Addition { place, below, content } = take addition
   var next = place
@@ -94,7 +127,7 @@ fn Store.add(edit self, take addition: Addition) {
 }
 
 fn Store.insert(edit self, place: Place, take content: Content) -> NodeId {
-  proved require @refusal_to_name(place) is none
+  proved require @refusal_to_name(place) is none and @refusal_to_grow(content.size()) is none
 
   id = NodeId(@next_id)
   @next_id += 1
@@ -102,4 +135,14 @@ fn Store.insert(edit self, place: Place, take content: Content) -> NodeId {
   @nodes[place.folder].children[place.name] = id
   @nodes[id] = Node { content, place }
   id
+}
+
+fn Store.splice(edit self, splice: Splice) {
+  proved require @refusal_to_splice(splice) is none
+
+  :file(bytes) = edit @nodes[splice.file].content else panic("only a file is spliced")
+  @used += splice.size - bytes.size
+  bytes.truncate(splice.size)
+  bytes.grow_to(splice.size, 0)
+  bytes[splice.at..splice.at + splice.bytes.size].copy_from(splice.bytes)
 }

@@ -1,11 +1,11 @@
-import faketree { Error, Tree }
+import faketree { Error, Stat, Tree }
 
 test "a file is added along with the folders above it" {
   var tree = Tree.new()
   tree.add_file("/a/b/notes", "hello")
   tree.add_file("/a/empty", "")
   expect tree.read("/a/b/notes") == "hello".bytes and tree.read("/a/empty").is_empty()
-  expect tree.read("/a/b") fails Error { path: "/a/b", reason: :is_folder }
+  expect tree.read("/a/b") fails Error { operation: :read, path: "/a/b", reason: :is_folder }
   expect tree.used_space() == 5
 }
 
@@ -37,4 +37,23 @@ test "a refused addition leaves no folders behind" {
   expect tree.add_file("/a/b/", "x") fails Error { reason: :is_folder, .. }
   expect tree.add_folder("/a/../b") fails Error { reason: :missing, .. }
   expect tree.read("/a") fails Error { reason: :missing, .. }
+}
+
+test "a folder's names are listed in order" {
+  var tree = Tree.new()
+  for name in ["b", "a", "B"] { tree.add_file("/docs/{name}", "") }
+  tree.add_link("/link", "docs")
+  expect tree.list(each("/docs", "/link")) == ["B", "a", "b"]
+  expect tree.list("/docs/a") fails Error { reason: :not_folder, .. }
+}
+
+test "stat describes a link or what it leads to" {
+  var tree = Tree.new()
+  tree.add_file("/docs/a", "abc")
+  tree.add_link("/link", "docs/a")
+  tree.add_link("/dangling", "nowhere")
+  expect tree.stat("/docs") == Stat { kind: :folder, size: 0 }
+  expect tree.stat("/link") == Stat { kind: :file, size: 3 }
+  expect tree.stat_no_follow(each("/link", "/dangling")) == Stat { kind: :link, size: 0 }
+  expect tree.stat(each("/dangling", "/no/such/file")) is none
 }

@@ -1,0 +1,67 @@
+// The operations that the code under test calls.
+part of faketree
+
+// One run of the code under test, on its own copy of a tree. It's unique so that a test can't hand
+// a copy to the code by accident, and then judge the untouched original.
+pub unique type Run { pub readonly tree: Tree }
+  // A refused operation leaves the tree unchanged.
+  claim every method {
+    if fails { identical(@tree, old @tree) }
+  }
+
+// Starts a run. The quota is the most bytes that all the files may hold, including those that are
+// already there, so this fails with `:full` if those are over it.
+pub fn Tree.start(self, quota: Size) -> Run fails Error {
+  var tree = copy self
+  tree.store.set_quota(quota) catch reason { fail Error { operation: :start, path: "/", reason } }
+  Run { tree }
+}
+
+// Returns the number of bytes that are left of the quota.
+pub fn Run.free_space(self) -> Size { @tree.store.quota - @tree.store.used }
+
+pub fn Run.read(edit self, path: Str) -> List<u8> fails Error { @tree.read(path) }
+
+pub fn Run.read_link(edit self, path: Str) -> Text fails Error { @tree.read_link(path) }
+
+pub fn Run.list(edit self, path: Str) -> List<Text> fails Error { @tree.list(path) }
+
+pub fn Run.stat(edit self, path: Str) -> Stat? fails Error { @tree.stat(path) }
+
+pub fn Run.stat_no_follow(edit self, path: Str) -> Stat? fails Error { @tree.stat_no_follow(path) }
+
+// Creates a file or replaces its bytes. If they don't all fit, none are written.
+pub fn Run.write(edit self, path: Str, bytes: [u8]) fails Error {
+  call = Call { operation: :write, path }
+  @perform(call, plans.write(@tree.store, path, bytes) catch reason { fail call.error(reason) })
+}
+
+// Makes a folder that doesn't exist, in one that does.
+pub fn Run.make_folder(edit self, path: Str) fails Error {
+  call = Call { operation: :make_folder, path }
+  @perform(call, plans.add(@tree.store, path, :folder) catch reason { fail call.error(reason) })
+}
+
+// Makes a folder and those above it, as far as they're missing.
+pub fn Run.make_folders(edit self, path: Str) fails Error {
+  call = Call { operation: :make_folders, path }
+  plan = plans.add_with_parents(@tree.store, path, :folder) catch reason { fail call.error(reason) }
+  @perform(call, plan)
+}
+
+// Makes a symbolic link at `path`. A relative target starts at the folder that holds the link.
+pub fn Run.make_link(edit self, path: Str, target: Str) fails Error {
+  call = Call { operation: :make_link, path }
+  plan = plans.add(@tree.store, path, plans.link_to(target)) catch reason {
+    fail call.error(reason)
+  }
+
+  @perform(call, plan)
+}
+
+// Every change to the tree's entries goes through here.
+fn Run.perform(edit self, call: Call, take plan: Effect?) fails Error {
+  effect = plan else return
+  if @tree.store.refusal(effect) is some(reason) { fail call.error(reason) }
+  @tree.store.apply(effect)
+}
