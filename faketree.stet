@@ -22,6 +22,10 @@ pub type Operation =
   | make_folder
   | make_folders
   | make_link
+  | remove
+  | remove_folder
+  | remove_tree
+  | rename
 
 // A refused operation. The path is the one that the caller gave.
 pub data Error { operation: Operation, path: Text, reason: Reason }

@@ -59,6 +59,32 @@ pub fn Run.make_link(edit self, path: Str, target: Str) fails Error {
   @perform(call, plan)
 }
 
+// Removes a file, or a link and not what it leads to.
+pub fn Run.remove(edit self, path: Str) fails Error {
+  call = Call { operation: :remove, path }
+  @perform(call, plans.remove(@tree.store, path) catch reason { fail call.error(reason) })
+}
+
+// Removes a folder that's empty.
+pub fn Run.remove_folder(edit self, path: Str) fails Error {
+  call = Call { operation: :remove_folder, path }
+  @perform(call, plans.remove_folder(@tree.store, path) catch reason { fail call.error(reason) })
+}
+
+// Removes an entry of any kind, and all that's in it, without following the links there. If any of
+// it can't be removed, none of it is.
+pub fn Run.remove_tree(edit self, path: Str) fails Error {
+  call = Call { operation: :remove_tree, path }
+  @perform(call, plans.remove_tree(@tree.store, path) catch reason { fail call.error(reason) })
+}
+
+// Moves an entry. A folder can replace an empty folder, and a file or a link can replace either of
+// those. A link at the end of either path isn't followed. An error has the path `from`.
+pub fn Run.rename(edit self, from: Str, to: Str) fails Error {
+  call = Call { operation: :rename, path: from }
+  @perform(call, plans.rename(@tree.store, from, to) catch reason { fail call.error(reason) })
+}
+
 // Every change to the tree's entries goes through here.
 fn Run.perform(edit self, call: Call, take plan: Effect?) fails Error {
   effect = plan else return

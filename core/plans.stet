@@ -1,7 +1,7 @@
 // Turns each request into the effect that it would have, without changing anything.
 import ./lookup { follow }
 import ./reasons { Reason }
-import ./store { Addition, Content, Effect, Splice, Store }
+import ./store { Addition, Content, Effect, NodeId, Splice, Store }
 
 // Plans a new entry, along with any folders above it that are missing. It returns none if a folder
 // is wanted and is already there.
@@ -44,4 +44,42 @@ pub fn write(store: Store, path: Str, bytes: [u8]) -> Effect fails Reason {
       :add(Addition { place: gap.place, content: :file(copy bytes) })
     }
   }
+}
+
+// Plans to remove a file or a link.
+pub fn remove(store: Store, path: Str) -> Effect fails Reason {
+  id = named_entry(store, path)
+  if store.node(id).content is :folder { fail :is_folder }
+  :remove([id])
+}
+
+pub fn remove_folder(store: Store, path: Str) -> Effect fails Reason {
+  id = named_entry(store, path)
+  if store.node(id).content is not :folder { fail :not_folder }
+  if not store.node(id).children.is_empty() { fail :not_empty }
+  :remove([id])
+}
+
+pub fn remove_tree(store: Store, path: Str) -> Effect fails Reason {
+  :remove(store.subtree(named_entry(store, path)))
+}
+
+// Returns none if both paths name the same entry.
+pub fn rename(store: Store, from: Str, to: Str) -> Effect? fails Reason {
+  id = named_entry(store, from)
+  target = lookup.slot(store, to) else fail :invalid
+  if target.wants_folder and store.node(id).content is not :folder { fail :not_folder }
+  if target.occupant == id { return none }
+
+  // A folder that was moved into itself would be cut off from the root.
+  if store.is_within(target.place.folder, id) { fail :invalid }
+  :move(id, target.place)
+}
+
+// Returns the entry that a path's last name belongs to, which may be a link.
+fn named_entry(store: Store, path: Str) -> NodeId fails Reason {
+  slot = lookup.slot(store, path) else fail :invalid
+  id = slot.occupant else fail :missing
+  if slot.wants_folder and store.node(id).content is not :folder { fail :not_folder }
+  id
 }

@@ -4,6 +4,7 @@ pub table Reason | message: Str {
   exists         | "it already exists"
   not_folder     | "not a folder"
   is_folder      | "it's a folder"
+  not_empty      | "the folder isn't empty"
   full           | "there isn't enough space"
   link_loop      | "symbolic links form a loop"
   not_link       | "not a symbolic link"

@@ -31,7 +31,13 @@ pub data Addition { place: Place, below: List<Text> = [], content: Content }
 pub data Splice { file: NodeId, size: Size, at: Size = 0, bytes: List<u8> = [] }
   where at + bytes.size <= size
 
-pub type Effect = add(Addition) | splice(Splice)
+pub type Effect =
+  | add(Addition)
+  | splice(Splice)
+  // A folder is listed after everything in it.
+  | remove(List<NodeId>)
+  // This replaces whatever has the new name.
+  | move(NodeId, Place)
 
 pub type Store {
   nodes: Map<NodeId, Node>,
@@ -77,13 +83,43 @@ pub spec fn Store.ids(self) -> [NodeId] { @nodes.entry_list().map(entry => entry
 
 pub fn Store.at(self, place: Place) -> NodeId? { entry_at(@nodes, place) }
 
+// Returns an entry and everything below it, with each folder after its contents.
+pub fn Store.subtree(self, top: NodeId) -> List<NodeId> {
+  var found = List<NodeId>(), pending: List<NodeId> = [top]
+  while pending.pop() is some(id) {
+    found.push(id)
+    for _, child in @nodes[id].children { pending.push(child) }
+  }
+
+  found.reversed()
+}
+
+// Whether an entry is `top` or is somewhere below it.
+pub fn Store.is_within(self, id: NodeId, top: NodeId) -> Bool {
+  var at = id
+  while at != top { at = @nodes[at].place?.folder else return false }
+  true
+}
+
 // Returns why an effect can't be applied, or none if it can.
 pub fn Store.refusal(self, effect: Effect) -> Reason? {
   match effect {
     :add(addition) =>
       @refusal_to_name(addition.place) else @refusal_to_grow(addition.content.size())
     :splice(splice) => @refusal_to_splice(splice)
+    :remove(_) => none
+    :move(id, to) => @refusal_to_move(id, to)
   }
+}
+
+fn Store.refusal_to_move(self, id: NodeId, to: Place) -> Reason? {
+  node = @nodes.get(id) else return :missing
+  replaced = @at(to) else return @refusal_to_name(to)
+  target = @nodes.get(replaced) else return :missing
+  if replaced == id { return :exists }
+  if node.content is :folder and target.content is not :folder { return :not_folder }
+  if node.content is not :folder and target.content is :folder { return :is_folder }
+  if target.children.is_empty() { none } else { :not_empty }
 }
 
 fn Store.refusal_to_grow(self, extra: Int) -> Reason? {
@@ -108,6 +144,11 @@ pub fn Store.apply(edit self, take effect: Effect) {
   match take effect {
     :add(addition) => @add(addition)
     :splice(splice) => @splice(splice)
+    :remove(ids) => for id in ids { @unlink(id) }
+    :move(id, to) => {
+      if @at(to) is some(replaced) { @unlink(replaced) }
+      @relocate(id, to)
+    }
   }
 }
 
@@ -145,4 +186,22 @@ fn Store.splice(edit self, splice: Splice) {
   bytes.truncate(splice.size)
   bytes.grow_to(splice.size, 0)
   bytes[splice.at..splice.at + splice.bytes.size].copy_from(splice.bytes)
+}
+
+fn Store.unlink(edit self, id: NodeId) {
+  require @nodes[id].children.is_empty()
+
+  place = @nodes[id].place else panic("only an entry with a name is removed")
+  @nodes[place.folder].children.swap_remove(place.name)
+  @used -= @nodes[id].content.size()
+  @nodes.swap_remove(id)
+}
+
+fn Store.relocate(edit self, id: NodeId, to: Place) {
+  proved require @refusal_to_name(to) is none
+
+  from = @nodes[id].place else panic("only an entry with a name is moved")
+  @nodes[from.folder].children.swap_remove(from.name)
+  @nodes[to.folder].children[to.name] = id
+  @nodes[id].place = to
 }
