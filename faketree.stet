@@ -13,6 +13,7 @@ pub type Reason = reasons.Reason
 
 // The kinds of call, each named for its method.
 pub type Operation =
+  | make_read_only
   | start
   | read
   | read_link
@@ -37,7 +38,7 @@ Error is Shown {
 pub type Kind = folder | file | link
 
 // The size of a folder or a link is 0, since only files take up space.
-pub data Stat { kind: Kind, size: Size }
+pub data Stat { kind: Kind, size: Size, is_read_only: Bool = false }
 
 // An operation as its caller asked for it.
 data Call { operation: Operation, path: Text }

@@ -25,6 +25,13 @@ pub fn Tree.add_link(edit self, path: Str, target: Str) fails Error {
   @add(call, plans.link_to(target) catch reason { fail call.error(reason) })
 }
 
+// Protects the entry at a path from being written, removed, renamed or replaced. If it's a folder,
+// no name in it can be added or taken away either, so fill it first. The files in it can still be
+// written, unless they're read-only too. If it's a link, only the link is protected.
+pub fn Tree.make_read_only(edit self, path: Str) fails Error {
+  @store.make_read_only(@find(Call { operation: :make_read_only, path }, :keep))
+}
+
 fn Tree.add(edit self, call: Call, take content: Content) fails Error {
   plan = plans.add_with_parents(@store, call.path, content) catch reason { fail call.error(reason) }
   effect = plan else return
@@ -73,7 +80,7 @@ fn Tree.describe(self, path: Str, last_link: LastLink) -> Stat? fails Error {
     :link(_) => :link
   }
 
-  Stat { kind, size: node.content.size() }
+  Stat { kind, size: node.content.size(), is_read_only: node.is_read_only }
 }
 
 fn Tree.find(self, call: Call, last_link: LastLink) -> NodeId fails Error {

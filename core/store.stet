@@ -20,7 +20,12 @@ pub fn Content.size(self) -> Size {
   if self is :file(bytes) { bytes.size } else { 0 }
 }
 
-pub data Node { content: Content, place: Place?, children: Map<Text, NodeId> = Map() }
+pub data Node {
+  content: Content,
+  place: Place?,
+  children: Map<Text, NodeId> = Map(),
+  is_read_only: Bool = false,
+}
 
 // A new entry. It goes at `place`, or if there are names `below`, at the end of a chain of new
 // folders that starts there.
@@ -61,6 +66,20 @@ pub type Store {
         and place.name == name
     }
   }
+  claim every method { keeps_read_only(old @nodes, @nodes) }
+
+// Each read-only entry still has the same name in the same folder, and holds the same things.
+spec fn keeps_read_only(before: Map<NodeId, Node>, after: Map<NodeId, Node>) -> Bool {
+  every id, was in before {
+    if was.is_read_only {
+      after.get(id) is some(now)
+        and now.is_read_only
+        and now.place == was.place
+        and now.content == was.content
+        and identical(now.children, was.children)
+    }
+  }
+}
 
 fn entry_at(nodes: Map<NodeId, Node>, place: Place) -> NodeId? {
   (try nodes.get(place.folder)).children.get(place.name)
@@ -76,6 +95,8 @@ pub fn Store.set_quota(edit self, quota: Size) fails Reason {
   if @used > quota { fail :full }
   @quota = quota
 }
+
+pub fn Store.make_read_only(edit self, id: NodeId) { @nodes[id].is_read_only = true }
 
 pub fn Store.node(self, id: NodeId) -> read Node { @nodes[id] }
 
@@ -107,16 +128,25 @@ pub fn Store.refusal(self, effect: Effect) -> Reason? {
     :add(addition) =>
       @refusal_to_name(addition.place) else @refusal_to_grow(addition.content.size())
     :splice(splice) => @refusal_to_splice(splice)
-    :remove(_) => none
+    :remove(ids) => if ids.any(id => @is_pinned(id)) { :read_only } else { none }
     :move(id, to) => @refusal_to_move(id, to)
   }
 }
 
+// Whether an entry has to keep its name, because it or its folder is read-only.
+fn Store.is_pinned(self, id: NodeId) -> Bool {
+  node = @nodes.get(id) else return false
+  place = node.place else return node.is_read_only
+  node.is_read_only or (@nodes.get(place.folder) is some(folder) and folder.is_read_only)
+}
+
 fn Store.refusal_to_move(self, id: NodeId, to: Place) -> Reason? {
   node = @nodes.get(id) else return :missing
+  if @is_pinned(id) { return :read_only }
   replaced = @at(to) else return @refusal_to_name(to)
   target = @nodes.get(replaced) else return :missing
   if replaced == id { return :exists }
+  if @is_pinned(replaced) { return :read_only }
   if node.content is :folder and target.content is not :folder { return :not_folder }
   if node.content is not :folder and target.content is :folder { return :is_folder }
   if target.children.is_empty() { none } else { :not_empty }
@@ -129,13 +159,15 @@ fn Store.refusal_to_grow(self, extra: Int) -> Reason? {
 fn Store.refusal_to_splice(self, splice: Splice) -> Reason? {
   node = @nodes.get(splice.file) else return :missing
   :file(bytes) = node.content else return :is_folder
+  if node.is_read_only { return :read_only }
   @refusal_to_grow(splice.size - bytes.size)
 }
 
 fn Store.refusal_to_name(self, place: Place) -> Reason? {
   folder = @nodes.get(place.folder) else return :missing
   if folder.content is not :folder { return :not_folder }
-  if folder.children.has(place.name) { :exists } else { none }
+  if folder.children.has(place.name) { return :exists }
+  if folder.is_read_only { :read_only } else { none }
 }
 
 pub fn Store.apply(edit self, take effect: Effect) {
@@ -144,7 +176,12 @@ pub fn Store.apply(edit self, take effect: Effect) {
   match take effect {
     :add(addition) => @add(addition)
     :splice(splice) => @splice(splice)
-    :remove(ids) => for id in ids { @unlink(id) }
+    :remove(ids) => for id in ids {
+      invariant every other in ids { not @is_pinned(other) }
+      invariant keeps_read_only(old @nodes, @nodes)
+
+      @unlink(id)
+    }
     :move(id, to) => {
       if @at(to) is some(replaced) { @unlink(replaced) }
       @relocate(id, to)
@@ -190,6 +227,7 @@ fn Store.splice(edit self, splice: Splice) {
 
 fn Store.unlink(edit self, id: NodeId) {
   require @nodes[id].children.is_empty()
+  proved require not @is_pinned(id)
 
   place = @nodes[id].place else panic("only an entry with a name is removed")
   @nodes[place.folder].children.swap_remove(place.name)
@@ -198,7 +236,7 @@ fn Store.unlink(edit self, id: NodeId) {
 }
 
 fn Store.relocate(edit self, id: NodeId, to: Place) {
-  proved require @refusal_to_name(to) is none
+  proved require @refusal_to_name(to) is none and not @is_pinned(id)
 
   from = @nodes[id].place else panic("only an entry with a name is moved")
   @nodes[from.folder].children.swap_remove(from.name)
