@@ -2,14 +2,18 @@
 
 pub module
 
-part tree, run
+part tree, run, handles
 
 import ./core/lookup { LastLink }
 import ./core/plans
 import ./core/reasons
-import ./core/store { Content, Effect, NodeId, Store }
+import ./core/store { Content, Effect, NodeId, Opening, Splice, Store }
 
 pub type Reason = reasons.Reason
+pub type OpenMode = plans.OpenMode
+
+// An open file, in the run that opened it.
+pub type Handle = store.Handle
 
 // The kinds of call, each named for its method.
 pub type Operation =
@@ -27,6 +31,13 @@ pub type Operation =
   | remove_folder
   | remove_tree
   | rename
+  | open
+  | read_at
+  | size
+  | write_at
+  | append
+  | resize
+  | close
 
 // A refused operation. The path is the one that the caller gave.
 pub data Error { operation: Operation, path: Text, reason: Reason }

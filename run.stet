@@ -13,6 +13,9 @@ pub unique type Run { pub readonly tree: Tree }
 // already there, so this fails with `:full` if those are over it.
 pub fn Tree.start(self, quota: Size) -> Run fails Error {
   var tree = copy self
+
+  // If this tree comes from an earlier run, the handles that it left open end with that run.
+  for handle, _ in @store.handles { tree.store.close(handle) }
   tree.store.set_quota(quota) catch reason { fail Error { operation: :start, path: "/", reason } }
   Run { tree }
 }

@@ -67,7 +67,7 @@ pub fn Tree.stat(self, path: Str) -> Stat? fails Error { @describe(path, :follow
 // Like `stat`, but if the path's last name is a link, it describes the link.
 pub fn Tree.stat_no_follow(self, path: Str) -> Stat? fails Error { @describe(path, :keep) }
 
-// Returns the number of bytes in all the files.
+// Returns the number of bytes in all the files, including deleted ones that are still open.
 pub fn Tree.used_space(self) -> Size { @store.used }
 
 fn Tree.describe(self, path: Str, last_link: LastLink) -> Stat? fails Error {

@@ -100,10 +100,7 @@ pub fn slot(store: Store, path: Str) -> Slot? fails Reason {
 
   wants_folder = path.ends_with("/")
   match follow(store, paths.without_end_slashes(path), :keep) {
-    :found(id) => {
-      place = store.node(id).place else panic("what was found by its name has one")
-      Slot { place, occupant: id, wants_folder }
-    }
+    :found(id) => Slot { place: store.place_of(id), occupant: id, wants_folder }
     :missing(gap) if gap.below.is_empty() => Slot { place: gap.place, occupant: none, wants_folder }
     :missing(_) => fail :missing
   }

@@ -1,7 +1,7 @@
 // Turns each request into the effect that it would have, without changing anything.
 import ./lookup { follow }
 import ./reasons { Reason }
-import ./store { Addition, Content, Effect, NodeId, Splice, Store }
+import ./store { Addition, Content, Effect, NodeId, Place, Splice, Store }
 
 // Plans a new entry, along with any folders above it that are missing. It returns none if a folder
 // is wanted and is already there.
@@ -82,4 +82,44 @@ fn named_entry(store: Store, path: Str) -> NodeId fails Reason {
   id = slot.occupant else fail :missing
   if slot.wants_folder and store.node(id).content is not :folder { fail :not_folder }
   id
+}
+
+// How to open a file. Any handle can read, and all but those opened with `read` can write.
+pub type OpenMode =
+  // The file has to exist.
+  | read
+  | update
+  // The file is made if it's missing. `create` also empties one that exists.
+  | open_or_create
+  | create
+  // Nothing may have the name yet, not even a dangling link.
+  | create_new
+
+// The file to open is at `place` once the effect has been applied.
+pub data OpenPlan { place: Place, effect: Effect? }
+
+pub fn open(store: Store, path: Str, mode: OpenMode) -> OpenPlan fails Reason {
+  match follow(store, path, if mode == :create_new { :keep } else { :follow }) {
+    :found(file) => {
+      node = store.node(file)
+      if mode == :create_new { fail :exists }
+      if node.content is :folder { fail :is_folder }
+      if mode != :read and node.is_read_only { fail :read_only }
+      effect: Effect? = if mode == :create { :splice(Splice { file, size: 0 }) } else { none }
+      OpenPlan { place: store.place_of(file), effect }
+    }
+    :missing(gap) => {
+      if mode is :read | :update or not gap.below.is_empty() { fail :missing }
+      OpenPlan { place: gap.place, effect: :add(Addition { place: gap.place, content: :file([]) }) }
+    }
+  }
+}
+
+// Returns none if there are no bytes, since the file doesn't grow to reach such a write.
+pub fn write_at(store: Store, file: NodeId, at: Size, bytes: [u8]) -> Effect? fails Reason {
+  if bytes.is_empty() { return none }
+
+  // No quota is larger than the largest Size.
+  end = Size.of(at + bytes.size) else fail :full
+  :splice(Splice { file, size: max(end, store.bytes_of(file).size), at, bytes: copy bytes })
 }

@@ -9,5 +9,7 @@ pub table Reason | message: Str {
   full           | "there isn't enough space"
   link_loop      | "symbolic links form a loop"
   not_link       | "not a symbolic link"
+  closed         | "the handle isn't open"
+  not_writable   | "the handle was opened only to read"
   invalid        | "the path can't be used for that"
 }

@@ -6,6 +6,8 @@ import ./reasons { Reason }
 
 pub type NodeId = distinct Int
 
+pub type Handle = distinct Int
+
 pub const root = NodeId(0)
 
 // The largest Size.
@@ -20,12 +22,17 @@ pub fn Content.size(self) -> Size {
   if self is :file(bytes) { bytes.size } else { 0 }
 }
 
+// Only the root, and a deleted file that's still open, have no place.
 pub data Node {
   content: Content,
   place: Place?,
   children: Map<Text, NodeId> = Map(),
   is_read_only: Bool = false,
+  open_count: Size = 0,
 }
+
+// What a handle refers to, and the path that its caller opened.
+pub data Opening { file: NodeId, can_write: Bool, path: Text }
 
 // A new entry. It goes at `place`, or if there are names `below`, at the end of a chain of new
 // folders that starts there.
@@ -47,12 +54,25 @@ pub type Effect =
 pub type Store {
   nodes: Map<NodeId, Node>,
   next_id: Int,
+  pub readonly handles: Map<Handle, Opening> = Map(),
+  next_handle: Int = 1,
   pub readonly used: Size,
   pub readonly quota: Size,
 }
+  // Used space is the bytes in the files that are kept, and those are the named and the open ones.
   claim @used == @nodes.values().sum(node => node.content.size())
+  claim every id, node in @nodes { id == root or node.place is not none or node.open_count > 0 }
+  claim every id, node in @nodes {
+    node.open_count == @handles.values().count(opening => opening.file == id)
+  }
+  claim every _, opening in @handles {
+    @nodes.get(opening.file) is some(node) and node.content is :file(_)
+  }
   claim @used <= @quota
+  claim @nodes.get(root) is some(top) and top.content is :folder and top.place is none
+  // No id or handle is given out twice.
   claim every id, _ in @nodes { Int(id) < @next_id }
+  claim every handle, _ in @handles { Int(handle) < @next_handle }
   // A folder and its entries agree about each name.
   claim every id, node in @nodes {
     if node.place is some(place) { entry_at(@nodes, place) == id }
@@ -65,6 +85,10 @@ pub type Store {
         and place.folder == folder
         and place.name == name
     }
+  }
+  // A read-only entry is never a deleted one, and never changes.
+  claim every id, node in @nodes {
+    if node.is_read_only { id == root or node.place is not none }
   }
   claim every method { keeps_read_only(old @nodes, @nodes) }
 
@@ -96,13 +120,21 @@ pub fn Store.set_quota(edit self, quota: Size) fails Reason {
   @quota = quota
 }
 
-pub fn Store.make_read_only(edit self, id: NodeId) { @nodes[id].is_read_only = true }
+pub fn Store.make_read_only(edit self, id: NodeId) {
+  require id == root or @nodes[id].place is not none
+
+  @nodes[id].is_read_only = true
+}
 
 pub fn Store.node(self, id: NodeId) -> read Node { @nodes[id] }
 
 pub spec fn Store.ids(self) -> [NodeId] { @nodes.entry_list().map(entry => entry.key) }
 
 pub fn Store.at(self, place: Place) -> NodeId? { entry_at(@nodes, place) }
+
+pub fn Store.place_of(self, id: NodeId) -> Place {
+  @nodes[id].place else panic("the entry is neither the root nor deleted")
+}
 
 // Returns an entry and everything below it, with each folder after its contents.
 pub fn Store.subtree(self, top: NodeId) -> List<NodeId> {
@@ -197,6 +229,7 @@ fn Store.add(edit self, take addition: Addition) {
   var next = place
   for name in below {
     invariant @refusal_to_name(next) is none
+    invariant keeps_read_only(old @nodes, @nodes)
 
     next = Place { folder: @insert(next, :folder), name }
   }
@@ -229,17 +262,46 @@ fn Store.unlink(edit self, id: NodeId) {
   require @nodes[id].children.is_empty()
   proved require not @is_pinned(id)
 
-  place = @nodes[id].place else panic("only an entry with a name is removed")
+  place = @place_of(id)
   @nodes[place.folder].children.swap_remove(place.name)
-  @used -= @nodes[id].content.size()
-  @nodes.swap_remove(id)
+  @nodes[id].place = none
+  free_if_unused(edit @nodes, edit @used, id)
+}
+
+fn free_if_unused(edit nodes: Map<NodeId, Node>, edit used: Size, id: NodeId) {
+  if nodes[id].place is not none or nodes[id].open_count > 0 { return }
+  used -= nodes[id].content.size()
+  nodes.swap_remove(id)
 }
 
 fn Store.relocate(edit self, id: NodeId, to: Place) {
   proved require @refusal_to_name(to) is none and not @is_pinned(id)
 
-  from = @nodes[id].place else panic("only an entry with a name is moved")
+  from = @place_of(id)
   @nodes[from.folder].children.swap_remove(from.name)
   @nodes[to.folder].children[to.name] = id
   @nodes[id].place = to
+}
+
+// A handle's number is never used again, so a stale one can't reach another file.
+pub fn Store.open(edit self, take opening: Opening) -> Handle {
+  require @nodes[opening.file].content is :file(_)
+
+  handle = Handle(@next_handle)
+  @next_handle += 1
+  @nodes[opening.file].open_count += 1
+  @handles[handle] = opening
+  handle
+}
+
+pub fn Store.close(edit self, handle: Handle) {
+  opening = @handles.swap_remove(handle) else panic("only an open handle is closed")
+  @nodes[opening.file].open_count -= 1
+  free_if_unused(edit @nodes, edit @used, opening.file)
+}
+
+// Returns the bytes of a file that's known to be one, as an open file is.
+pub fn Store.bytes_of(self, file: NodeId) -> [u8] {
+  :file(bytes) = @nodes[file].content else panic("only a file has bytes")
+  bytes
 }

@@ -1,0 +1,71 @@
+// The operations on open files. A handle stays with its file, even if that's renamed or deleted. An
+// error has the path that the handle was opened by.
+part of faketree
+
+pub fn Run.open(edit self, path: Str, mode: OpenMode = :read) -> Handle fails Error {
+  call = Call { operation: :open, path }
+  plan = plans.open(@tree.store, path, mode) catch reason { fail call.error(reason) }
+  @perform(call, plan.effect)
+  file = @tree.store.at(plan.place) else panic("the file was there, or has just been made")
+  @tree.store.open(Opening { file, can_write: mode != :read, path })
+}
+
+// Returns `count` bytes from the offset `at`, or fewer if the file ends first.
+pub fn Run.read_at(edit self, handle: Handle, at: Size, count: Size) -> List<u8> fails Error {
+  bytes = @tree.store.bytes_of(@opening(:read_at, handle).file)
+  if at >= bytes.size { return [] }
+  copy bytes[at..].first_items(count)
+}
+
+pub fn Run.size(edit self, handle: Handle) -> Size fails Error {
+  @tree.store.bytes_of(@opening(:size, handle).file).size
+}
+
+// Writes at an offset. If that's past the file's end, the gap is filled with zeros, which count
+// against the quota. If the bytes don't all fit, none are written.
+pub fn Run.write_at(edit self, handle: Handle, at: Size, bytes: [u8]) fails Error {
+  @write_through(:write_at, @opening_to_write(:write_at, handle), at, bytes)
+}
+
+// Writes at the file's end.
+pub fn Run.append(edit self, handle: Handle, bytes: [u8]) fails Error {
+  opening = @opening_to_write(:append, handle)
+  @write_through(:append, opening, @tree.store.bytes_of(opening.file).size, bytes)
+}
+
+// Cuts a file short, or pads it with zeros.
+pub fn Run.resize(edit self, handle: Handle, size: Size) fails Error {
+  opening = @opening_to_write(:resize, handle)
+  call = Call { operation: :resize, path: opening.path }
+  @perform(call, :splice(Splice { file: opening.file, size }))
+}
+
+// Closing a deleted file's last handle frees its space.
+pub fn Run.close(edit self, handle: Handle) fails Error {
+  _ = @opening(:close, handle)
+  @tree.store.close(handle)
+}
+
+fn Run.write_through(edit self, operation: Operation, opening: Opening, at: Size, bytes: [u8])
+    fails Error {
+  call = Call { operation, path: opening.path }
+  plan = plans.write_at(@tree.store, opening.file, at, bytes) catch reason {
+    fail call.error(reason)
+  }
+
+  @perform(call, plan)
+}
+
+fn Run.opening(self, operation: Operation, handle: Handle) -> Opening fails Error {
+  @tree.store.handles.get(handle)
+    else fail Error { operation, path: "handle {Int(handle)}", reason: :closed }
+}
+
+fn Run.opening_to_write(self, operation: Operation, handle: Handle) -> Opening fails Error {
+  opening = @opening(operation, handle)
+  if not opening.can_write {
+    fail Error { operation, path: opening.path, reason: :not_writable }
+  }
+
+  opening
+}
