@@ -2,8 +2,9 @@
 
 pub module
 
-part tree, run, handles
+part tree, run, handles, report
 
+import ./core/changes
 import ./core/lookup { LastLink }
 import ./core/plans
 import ./core/reasons

@@ -3,7 +3,7 @@ part of faketree
 
 // One run of the code under test, on its own copy of a tree. It's unique so that a test can't hand
 // a copy to the code by accident, and then judge the untouched original.
-pub unique type Run { pub readonly tree: Tree }
+pub unique type Run { pub readonly tree: Tree, tree_at_start: Tree }
   // A refused operation leaves the tree unchanged.
   claim every method {
     if fails { identical(@tree, old @tree) }
@@ -17,7 +17,7 @@ pub fn Tree.start(self, quota: Size) -> Run fails Error {
   // If this tree comes from an earlier run, the handles that it left open end with that run.
   for handle, _ in @store.handles { tree.store.close(handle) }
   tree.store.set_quota(quota) catch reason { fail Error { operation: :start, path: "/", reason } }
-  Run { tree }
+  Run { tree, tree_at_start: tree }
 }
 
 // Returns the number of bytes that are left of the quota.

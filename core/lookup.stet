@@ -105,3 +105,16 @@ pub fn slot(store: Store, path: Str) -> Slot? fails Reason {
     :missing(_) => fail :missing
   }
 }
+
+// Returns an entry's real path, which is the absolute one that has no links or dots on the way. A
+// deleted file has none.
+pub fn real_path(store: Store, id: NodeId) -> Text? {
+  var names = List<Str>(), at = id
+  while at != root {
+    place = try store.node(at).place
+    names.push(place.name)
+    at = place.folder
+  }
+
+  "/{names.reversed().join("/")}"
+}

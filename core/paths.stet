@@ -21,6 +21,10 @@ pub fn without_end_slashes(path: Str) -> Str {
   rest
 }
 
+pub fn join(folder: Str, name: Str) -> Text {
+  if folder == "/" { "/{name}" } else { "{folder}/{name}" }
+}
+
 test names {
   "/"        => ["."]
   "a//b"     => ["a", "b"]

@@ -1,0 +1,50 @@
+// What a run has done, for a test to judge.
+part of faketree
+
+pub type Change = changes.Change
+
+// `path` is what the handle was opened by. `real_path` is where its file is now, or none if that
+// has been deleted.
+pub data OpenHandle { path: Text, real_path: Text?, can_write: Bool }
+
+pub data Report {
+  // The net changes since the start, in the order of their paths. What was undone isn't here, and
+  // a rename shows as entries that were removed and added.
+  changes: List<Change>,
+  // These are in the order that they were opened.
+  open_handles: List<OpenHandle>,
+}
+
+// Reports on the run so far. It can go on afterward.
+pub fn Run.report(self) -> Report {
+  Report {
+    changes: changes.between(@tree_at_start.store, @tree.store),
+    open_handles: @open_handles(),
+  }
+}
+
+fn Run.open_handles(self) -> List<OpenHandle> {
+  claim result.size == @tree.store.handles.size
+
+  @tree.store.handles.keys().sorted().map(handle => {
+    opening = @tree.store.handles[handle]
+    real_path = lookup.real_path(@tree.store, opening.file)
+    OpenHandle { path: opening.path, real_path, can_write: opening.can_write }
+  })
+}
+
+// It has a line for each item, and is empty if there's nothing to report.
+Report is Shown {
+  fn text(self) -> Text {
+    var lines = @changes.map(change => "{change}")
+    for handle in @open_handles { lines.push("left open: {handle}") }
+    lines.join("\n")
+  }
+}
+
+OpenHandle is Shown {
+  fn text(self) -> Text {
+    real_path = @real_path else return "{@path}, which is deleted"
+    if real_path == @path { @path } else { "{@path}, which is at {real_path}" }
+  }
+}
