@@ -2,13 +2,14 @@
 
 pub module
 
-part tree, run, handles, report
+part tree, run, handles, judge, report
 
 import ./core/changes
 import ./core/lookup { LastLink }
-import ./core/plans
+import ./core/paths
+import ./core/plans { Plan }
 import ./core/reasons
-import ./core/store { Content, Effect, NodeId, Opening, Splice, Store }
+import ./core/store { Content, NodeId, Opening, Store }
 
 pub type Reason = reasons.Reason
 pub type OpenMode = plans.OpenMode
@@ -22,6 +23,7 @@ pub type Operation =
   | start
   | read
   | read_link
+  | real_path
   | list
   | stat
   | write

@@ -4,10 +4,10 @@ part of faketree
 
 pub fn Run.open(edit self, path: Str, mode: OpenMode = :read) -> Handle fails Error {
   call = Call { operation: :open, path }
-  plan = plans.open(@tree.store, path, mode) catch reason { fail call.error(reason) }
-  @perform(call, plan.effect)
-  file = @tree.store.at(plan.place) else panic("the file was there, or has just been made")
-  @tree.store.open(Opening { file, can_write: mode != :read, path })
+  (plan, place) = plans.open(@tree.store, path, mode) catch reason { fail call.error(reason) }
+  @perform(call, plan)
+  file = @tree.store.at(place) else panic("the file was there, or has just been made")
+  @tree.store.open(Opening { file, can_write: mode != :read, path, links: plan.links })
 }
 
 // Returns `count` bytes from the offset `at`, or fewer if the file ends first.
@@ -37,7 +37,7 @@ pub fn Run.append(edit self, handle: Handle, bytes: [u8]) fails Error {
 pub fn Run.resize(edit self, handle: Handle, size: Size) fails Error {
   opening = @opening_to_write(:resize, handle)
   call = Call { operation: :resize, path: opening.path }
-  @perform(call, :splice(Splice { file: opening.file, size }))
+  @perform(call, plans.resize(opening, size))
 }
 
 // Closing a deleted file's last handle frees its space.
@@ -49,9 +49,7 @@ pub fn Run.close(edit self, handle: Handle) fails Error {
 fn Run.write_through(edit self, operation: Operation, opening: Opening, at: Size, bytes: [u8])
     fails Error {
   call = Call { operation, path: opening.path }
-  plan = plans.write_at(@tree.store, opening.file, at, bytes) catch reason {
-    fail call.error(reason)
-  }
+  plan = plans.write_at(@tree.store, opening, at, bytes) catch reason { fail call.error(reason) }
 
   @perform(call, plan)
 }

@@ -11,21 +11,35 @@ pub data Report {
   // The net changes since the start, in the order of their paths. What was undone isn't here, and
   // a rename shows as entries that were removed and added.
   changes: List<Change>,
+  // Those of the changes that are outside the permitted folders.
+  forbidden_changes: List<Change>,
+  // Each change that was made outside the permitted folders, even if it was undone later. They're
+  // in the order that they happened, and one that was repeated is only listed once.
+  escapes: List<Escape>,
   // These are in the order that they were opened.
   open_handles: List<OpenHandle>,
 }
 
+// Whether the run kept to its permitted folders, and closed all that it opened.
+pub fn Report.is_clean(self) -> Bool {
+  @forbidden_changes.is_empty() and @escapes.is_empty() and @open_handles.is_empty()
+}
+
 // Reports on the run so far. It can go on afterward.
 pub fn Run.report(self) -> Report {
+  claim result.escapes == @judge.escapes.keys()
+  claim result.open_handles.size == @tree.store.handles.size
+
+  net = changes.between(@tree_at_start.store, @tree.store)
   Report {
-    changes: changes.between(@tree_at_start.store, @tree.store),
+    changes: net,
+    forbidden_changes: net.filter(change => not @judge.permits(change.path())),
+    escapes: @judge.escapes.keys(),
     open_handles: @open_handles(),
   }
 }
 
 fn Run.open_handles(self) -> List<OpenHandle> {
-  claim result.size == @tree.store.handles.size
-
   @tree.store.handles.keys().sorted().map(handle => {
     opening = @tree.store.handles[handle]
     real_path = lookup.real_path(@tree.store, opening.file)
@@ -37,6 +51,8 @@ fn Run.open_handles(self) -> List<OpenHandle> {
 Report is Shown {
   fn text(self) -> Text {
     var lines = @changes.map(change => "{change}")
+    for change in @forbidden_changes { lines.push("not permitted: {change}") }
+    for escape in @escapes { lines.push("escaped: {escape}") }
     for handle in @open_handles { lines.push("left open: {handle}") }
     lines.join("\n")
   }

@@ -3,21 +3,29 @@ part of faketree
 
 // One run of the code under test, on its own copy of a tree. It's unique so that a test can't hand
 // a copy to the code by accident, and then judge the untouched original.
-pub unique type Run { pub readonly tree: Tree, tree_at_start: Tree }
+pub unique type Run { pub readonly tree: Tree, tree_at_start: Tree, judge: Judge }
   // A refused operation leaves the tree unchanged.
   claim every method {
-    if fails { identical(@tree, old @tree) }
+    if fails {
+      identical(@tree, old @tree) and identical(@judge, old @judge)
+    }
   }
+  // An escape is never forgotten, and a run can't widen its own permission.
+  claim every method { @judge.extends(old @judge) }
 
-// Starts a run. The quota is the most bytes that all the files may hold, including those that are
+// Starts a run, which is permitted to change what's at or below the given paths. Those needn't
+// exist yet. Their links are resolved now, so the run gains nothing by changing one. A change
+// anywhere else goes through, and is reported as an escape.
+//
+// The quota is the most bytes that all the files may hold, including those that are
 // already there, so this fails with `:full` if those are over it.
-pub fn Tree.start(self, quota: Size) -> Run fails Error {
+pub fn Tree.start(self, permitted: [Str], quota: Size) -> Run fails Error {
   var tree = copy self
 
   // If this tree comes from an earlier run, the handles that it left open end with that run.
   for handle, _ in @store.handles { tree.store.close(handle) }
   tree.store.set_quota(quota) catch reason { fail Error { operation: :start, path: "/", reason } }
-  Run { tree, tree_at_start: tree }
+  Run { tree, tree_at_start: tree, judge: Judge.new(tree.store, permitted) }
 }
 
 // Returns the number of bytes that are left of the quota.
@@ -26,6 +34,8 @@ pub fn Run.free_space(self) -> Size { @tree.store.quota - @tree.store.used }
 pub fn Run.read(edit self, path: Str) -> List<u8> fails Error { @tree.read(path) }
 
 pub fn Run.read_link(edit self, path: Str) -> Text fails Error { @tree.read_link(path) }
+
+pub fn Run.real_path(edit self, path: Str) -> Text fails Error { @tree.real_path(path) }
 
 pub fn Run.list(edit self, path: Str) -> List<Text> fails Error { @tree.list(path) }
 
@@ -89,8 +99,14 @@ pub fn Run.rename(edit self, from: Str, to: Str) fails Error {
 }
 
 // Every change to the tree's entries goes through here.
-fn Run.perform(edit self, call: Call, take plan: Effect?) fails Error {
-  effect = plan else return
+fn Run.perform(edit self, call: Call, take plan: Plan) fails Error {
+  claim if succeeds and old plan.effect is some(effect) {
+    every real_path in plans.touched_by(old @tree.store, effect) { @judge.accounts_for(real_path) }
+  }
+
+  Plan { effect: wanted, links } = take plan
+  effect = wanted else return
   if @tree.store.refusal(effect) is some(reason) { fail call.error(reason) }
+  @judge.observe(call, links, plans.touched_by(@tree.store, effect))
   @tree.store.apply(effect)
 }

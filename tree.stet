@@ -34,7 +34,7 @@ pub fn Tree.make_read_only(edit self, path: Str) fails Error {
 
 fn Tree.add(edit self, call: Call, take content: Content) fails Error {
   plan = plans.add_with_parents(@store, call.path, content) catch reason { fail call.error(reason) }
-  effect = plan else return
+  effect = plan.effect else return
   if @store.refusal(effect) is some(reason) { fail call.error(reason) }
   @store.apply(effect)
 }
@@ -51,6 +51,12 @@ pub fn Tree.read_link(self, path: Str) -> Text fails Error {
   call = Call { operation: :read_link, path }
   :link(target) = @store.node(@find(call, :keep)).content else fail call.error(:not_link)
   target
+}
+
+// Returns the absolute path, with no links or dots, of what a path leads to.
+pub fn Tree.real_path(self, path: Str) -> Text fails Error {
+  id = @find(Call { operation: :real_path, path }, :follow)
+  lookup.real_path(@store, id) else panic("what a path leads to isn't deleted")
 }
 
 // Returns the names in a folder, sorted by their bytes.

@@ -8,7 +8,16 @@ import ./store { NodeId, Place, Store, root }
 // `is_link_target` says that the name came from a link, which therefore dangles.
 pub data Gap { place: Place, below: List<Text>, is_link_target: Bool }
 
+pub fn Gap.names_below(self) -> List<Text> fails Reason {
+  // There's no going back up from a folder that isn't there.
+  if @below.has("..") { fail :missing }
+  @below.filter(name => name != ".")
+}
+
 pub type End = found(NodeId) | missing(Gap)
+
+// `links` has the real path of each link that was followed, in the order that they were met.
+pub data Route { end: End, links: List<Text> }
 
 // What to do if the path's last name is a link. Those before it are always followed.
 pub type LastLink = follow | keep
@@ -16,7 +25,7 @@ pub type LastLink = follow | keep
 type Step = name(Str) | end_of_link(NodeId)
 
 // A relative path starts at the root, as an absolute one does.
-pub fn follow(store: Store, path: Str, last_link: LastLink = :follow) -> End fails Reason {
+pub fn follow(store: Store, path: Str, last_link: LastLink = :follow) -> Route fails Reason {
   claim terminates
 
   if path.is_empty() { fail :missing }
@@ -25,7 +34,7 @@ pub fn follow(store: Store, path: Str, last_link: LastLink = :follow) -> End fai
   // Where each link met so far leads, or none while its target is still being walked. To meet one
   // again in that time is a loop. Each link is walked only once, so no limit on links is needed,
   // even if their targets name each other many times over.
-  var targets = Map<NodeId, NodeId?>()
+  var targets = Map<NodeId, NodeId?>(), links = List<Text>()
   var at = root, pending = steps_in_reverse(path)
   while pending.pop() is some(step) {
     decreases (store.ids().count(id => not targets.has(id)), pending.size)
@@ -46,24 +55,26 @@ pub fn follow(store: Store, path: Str, last_link: LastLink = :follow) -> End fai
       continue
     }
 
-    child = folder.children.get(name) else return :missing(gap_at(at, name, pending))
+    child = folder.children.get(name)
+      else return Route { end: :missing(gap_at(at, name, pending)), links }
     :link(target) = store.node(child).content else {
       at = child
       continue
     }
 
-    if last_link == :keep and pending.is_empty() { return :found(child) }
+    if last_link == :keep and pending.is_empty() { return Route { end: :found(child), links } }
     if targets.get(child) is some(known) {
       at = known else fail :link_loop
     } else {
       targets[child] = none
+      links.push(path_to(store, Place { folder: at, name }))
       pending.push(:end_of_link(child))
       pending.append(steps_in_reverse(target))
       if target.starts_with("/") { at = root }
     }
   }
 
-  :found(at)
+  Route { end: :found(at), links }
 }
 
 fn steps_in_reverse(path: Str) -> List<Step> {
@@ -82,13 +93,13 @@ fn gap_at(folder: NodeId, name: Str, pending: [Step]) -> Gap {
 
 // Returns the entry at a path, which has to exist.
 pub fn find(store: Store, path: Str, last_link: LastLink = :follow) -> NodeId fails Reason {
-  :found(id) = follow(store, path, last_link) else fail :missing
+  :found(id) = follow(store, path, last_link).end else fail :missing
   id
 }
 
 // The name that a path ends with, for an operation on the name itself and not on what it leads to.
 // `wants_folder` says that the path ended with a slash.
-pub data Slot { place: Place, occupant: NodeId?, wants_folder: Bool }
+pub data Slot { place: Place, occupant: NodeId?, wants_folder: Bool, links: List<Text> }
 
 // The folder that holds the name has to exist. Returns none for a path such as "/" or "a/..", which
 // leads to a folder without naming it.
@@ -98,23 +109,37 @@ pub fn slot(store: Store, path: Str) -> Slot? fails Reason {
     return none
   }
 
-  wants_folder = path.ends_with("/")
-  match follow(store, paths.without_end_slashes(path), :keep) {
-    :found(id) => Slot { place: store.place_of(id), occupant: id, wants_folder }
-    :missing(gap) if gap.below.is_empty() => Slot { place: gap.place, occupant: none, wants_folder }
+  route = follow(store, paths.without_end_slashes(path), :keep)
+  place = match route.end {
+    :found(id) => store.place_of(id)
+    :missing(gap) if gap.below.is_empty() => gap.place
     :missing(_) => fail :missing
   }
+
+  Slot { place, occupant: store.at(place), wants_folder: path.ends_with("/"), links: route.links }
 }
 
 // Returns an entry's real path, which is the absolute one that has no links or dots on the way. A
 // deleted file has none.
 pub fn real_path(store: Store, id: NodeId) -> Text? {
-  var names = List<Str>(), at = id
-  while at != root {
-    place = try store.node(at).place
-    names.push(place.name)
-    at = place.folder
+  if id == root { "/" } else { path_to(store, try store.node(id).place) }
+}
+
+// Returns the real path of a name, whether or not it's in use.
+pub fn path_to(store: Store, place: Place) -> Text {
+  var names: List<Str> = [place.name], at = place.folder
+  while store.node(at).place is some(above) {
+    names.push(above.name)
+    at = above.folder
   }
 
   "/{names.reversed().join("/")}"
+}
+
+// Returns the real path that a path leads to, or would once its missing names had been made.
+pub fn destination(store: Store, path: Str) -> Text fails Reason {
+  match follow(store, path).end {
+    :found(id) => real_path(store, id) else panic("what a path leads to isn't deleted")
+    :missing(gap) => ([path_to(store, gap.place)] + gap.names_below()).join("/")
+  }
 }

@@ -25,6 +25,14 @@ pub fn join(folder: Str, name: Str) -> Text {
   if folder == "/" { "/{name}" } else { "{folder}/{name}" }
 }
 
+// Whether a real path is `folder` or is somewhere below it.
+pub fn is_within(path: Str, folder: Str) -> Bool {
+  // Whole names are compared, so /app-old isn't within /app.
+  claim result == (folder == "/" or (path.bytes + ['/']).starts_with(folder.bytes + ['/']))
+
+  folder == "/" or path == folder or (path.starts_with(folder) and path.get(folder.size) == '/')
+}
+
 test names {
   "/"        => ["."]
   "a//b"     => ["a", "b"]

@@ -1,24 +1,44 @@
 // Turns each request into the effect that it would have, without changing anything.
-import ./lookup { follow }
+import ./lookup { follow, path_to }
 import ./reasons { Reason }
-import ./store { Addition, Content, Effect, NodeId, Place, Splice, Store }
+import ./store { Addition, Content, Effect, NodeId, Opening, Place, Splice, Store }
 
-// Plans a new entry, along with any folders above it that are missing. It returns none if a folder
-// is wanted and is already there.
-pub fn add_with_parents(store: Store, path: Str, take content: Content) -> Effect? fails Reason {
-  gap = match follow(store, path, if content is :folder { :follow } else { :keep }) {
+// There's no effect if there's nothing to do. `links` are those that the request's paths went
+// through.
+pub data Plan { effect: Effect?, links: List<Text> }
+
+// Returns the real paths that an effect would change. For a move they're its two ends, and a
+// deleted file has none.
+pub fn touched_by(store: Store, effect: Effect) -> List<Text> {
+  match effect {
+    :add(addition) => {
+      var touched: List<Text> = [path_to(store, addition.place)]
+      for at, name in addition.below { touched.push("{touched[at]}/{name}") }
+      touched
+    }
+    :splice(splice) => [splice.file].filter_map(id => lookup.real_path(store, id))
+    :remove(ids) => ids.map(id => path_to(store, store.place_of(id)))
+    :move(id, to) => [path_to(store, store.place_of(id)), path_to(store, to)]
+  }
+}
+
+// Plans a new entry, along with any folders above it that are missing. If a folder is wanted, it
+// may be there already.
+pub fn add_with_parents(store: Store, path: Str, take content: Content) -> Plan fails Reason {
+  route = follow(store, path, if content is :folder { :follow } else { :keep })
+  gap = match route.end {
     :missing(gap) => gap
-    :found(id) if content is :folder and store.node(id).content is :folder => return none
+    :found(id) if content is :folder and store.node(id).content is :folder => {
+      return Plan { effect: none, links: route.links }
+    }
     :found(_) => fail :exists
   }
 
   // Like `mkdir -p`, this doesn't make what a dangling link points to.
   if gap.is_link_target { fail :exists }
-
-  // There's no going back up from a folder that isn't there.
-  if gap.below.has("..") { fail :missing }
+  below = gap.names_below()
   if gap.below.last() == "." and content is not :folder { fail :is_folder }
-  :add(Addition { place: gap.place, below: gap.below.filter(name => name != "."), content })
+  Plan { effect: :add(Addition { place: gap.place, below, content }), links: route.links }
 }
 
 // A link's target needn't exist, but it has to be a path.
@@ -28,60 +48,65 @@ pub fn link_to(target: Str) -> Content fails Reason {
 }
 
 // Plans a new entry in a folder that exists. A link at its path isn't followed, even if it dangles.
-pub fn add(store: Store, path: Str, take content: Content) -> Effect fails Reason {
+pub fn add(store: Store, path: Str, take content: Content) -> Plan fails Reason {
   slot = lookup.slot(store, path) else fail :exists
   if slot.occupant is not none { fail :exists }
   if slot.wants_folder and content is not :folder { fail :missing }
-  :add(Addition { place: slot.place, content })
+  Plan { effect: :add(Addition { place: slot.place, content }), links: slot.links }
 }
 
 // Plans to create or overwrite the file that a path leads to. A dangling link gets its target made.
-pub fn write(store: Store, path: Str, bytes: [u8]) -> Effect fails Reason {
-  match follow(store, path) {
+pub fn write(store: Store, path: Str, bytes: [u8]) -> Plan fails Reason {
+  route = follow(store, path)
+  effect: Effect = match route.end {
     :found(file) => :splice(Splice { file, size: bytes.size, bytes: copy bytes })
     :missing(gap) => {
       if not gap.below.is_empty() { fail :missing }
       :add(Addition { place: gap.place, content: :file(copy bytes) })
     }
   }
+
+  Plan { effect, links: route.links }
 }
 
 // Plans to remove a file or a link.
-pub fn remove(store: Store, path: Str) -> Effect fails Reason {
-  id = named_entry(store, path)
+pub fn remove(store: Store, path: Str) -> Plan fails Reason {
+  (id, links) = named_entry(store, path)
   if store.node(id).content is :folder { fail :is_folder }
-  :remove([id])
+  Plan { effect: :remove([id]), links }
 }
 
-pub fn remove_folder(store: Store, path: Str) -> Effect fails Reason {
-  id = named_entry(store, path)
+pub fn remove_folder(store: Store, path: Str) -> Plan fails Reason {
+  (id, links) = named_entry(store, path)
   if store.node(id).content is not :folder { fail :not_folder }
   if not store.node(id).children.is_empty() { fail :not_empty }
-  :remove([id])
+  Plan { effect: :remove([id]), links }
 }
 
-pub fn remove_tree(store: Store, path: Str) -> Effect fails Reason {
-  :remove(store.subtree(named_entry(store, path)))
+pub fn remove_tree(store: Store, path: Str) -> Plan fails Reason {
+  (id, links) = named_entry(store, path)
+  Plan { effect: :remove(store.subtree(id)), links }
 }
 
-// Returns none if both paths name the same entry.
-pub fn rename(store: Store, from: Str, to: Str) -> Effect? fails Reason {
-  id = named_entry(store, from)
+pub fn rename(store: Store, from: Str, to: Str) -> Plan fails Reason {
+  (id, source_links) = named_entry(store, from)
   target = lookup.slot(store, to) else fail :invalid
+  links = Set.of(source_links + target.links).keys()
   if target.wants_folder and store.node(id).content is not :folder { fail :not_folder }
-  if target.occupant == id { return none }
+  if target.occupant == id { return Plan { effect: none, links } }
 
   // A folder that was moved into itself would be cut off from the root.
   if store.is_within(target.place.folder, id) { fail :invalid }
-  :move(id, target.place)
+  Plan { effect: :move(id, target.place), links }
 }
 
-// Returns the entry that a path's last name belongs to, which may be a link.
-fn named_entry(store: Store, path: Str) -> NodeId fails Reason {
+// Returns the entry that a path's last name belongs to, which may be a link, and the links that
+// were followed on the way to it.
+fn named_entry(store: Store, path: Str) -> (NodeId, List<Text>) fails Reason {
   slot = lookup.slot(store, path) else fail :invalid
   id = slot.occupant else fail :missing
   if slot.wants_folder and store.node(id).content is not :folder { fail :not_folder }
-  id
+  (id, slot.links)
 }
 
 // How to open a file. Any handle can read, and all but those opened with `read` can write.
@@ -95,31 +120,37 @@ pub type OpenMode =
   // Nothing may have the name yet, not even a dangling link.
   | create_new
 
-// The file to open is at `place` once the effect has been applied.
-pub data OpenPlan { place: Place, effect: Effect? }
-
-pub fn open(store: Store, path: Str, mode: OpenMode) -> OpenPlan fails Reason {
-  match follow(store, path, if mode == :create_new { :keep } else { :follow }) {
+// Also returns where the file to open will be, once the plan has been carried out.
+pub fn open(store: Store, path: Str, mode: OpenMode) -> (Plan, Place) fails Reason {
+  route = follow(store, path, if mode == :create_new { :keep } else { :follow })
+  match route.end {
     :found(file) => {
       node = store.node(file)
       if mode == :create_new { fail :exists }
       if node.content is :folder { fail :is_folder }
       if mode != :read and node.is_read_only { fail :read_only }
       effect: Effect? = if mode == :create { :splice(Splice { file, size: 0 }) } else { none }
-      OpenPlan { place: store.place_of(file), effect }
+      (Plan { effect, links: route.links }, store.place_of(file))
     }
     :missing(gap) => {
       if mode is :read | :update or not gap.below.is_empty() { fail :missing }
-      OpenPlan { place: gap.place, effect: :add(Addition { place: gap.place, content: :file([]) }) }
+      effect = Effect.add(Addition { place: gap.place, content: :file([]) })
+      (Plan { effect, links: route.links }, gap.place)
     }
   }
 }
 
-// Returns none if there are no bytes, since the file doesn't grow to reach such a write.
-pub fn write_at(store: Store, file: NodeId, at: Size, bytes: [u8]) -> Effect? fails Reason {
-  if bytes.is_empty() { return none }
+pub fn write_at(store: Store, opening: Opening, at: Size, bytes: [u8]) -> Plan fails Reason {
+  // A file doesn't grow to reach a write of no bytes.
+  if bytes.is_empty() { return Plan { effect: none, links: opening.links } }
 
   // No quota is larger than the largest Size.
   end = Size.of(at + bytes.size) else fail :full
-  :splice(Splice { file, size: max(end, store.bytes_of(file).size), at, bytes: copy bytes })
+  size = max(end, store.bytes_of(opening.file).size)
+  splice = Splice { file: opening.file, size, at, bytes: copy bytes }
+  Plan { effect: :splice(splice), links: opening.links }
+}
+
+pub fn resize(opening: Opening, size: Size) -> Plan {
+  Plan { effect: :splice(Splice { file: opening.file, size }), links: opening.links }
 }

@@ -31,8 +31,8 @@ pub data Node {
   open_count: Size = 0,
 }
 
-// What a handle refers to, and the path that its caller opened.
-pub data Opening { file: NodeId, can_write: Bool, path: Text }
+// What a handle refers to, the path that its caller opened, and the links on that path.
+pub data Opening { file: NodeId, can_write: Bool, path: Text, links: List<Text> }
 
 // A new entry. It goes at `place`, or if there are names `below`, at the end of a chain of new
 // folders that starts there.

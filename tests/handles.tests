@@ -6,7 +6,7 @@ fn start() -> Run {
   tree.add_file("/locked", "")
   tree.make_read_only("/locked")
   tree.add_link("/dangling", "target")
-  tree.start(quota: 10)
+  tree.start(permitted: ["/"], quota: 10)
 }
 
 test "a handle reads and writes at an offset" {
@@ -93,7 +93,7 @@ test "a second run doesn't inherit the first one's handles" {
   var first = start()
   log = first.open("/log")
   first.remove("/log")
-  var second = first.tree.start(quota: 0)
+  var second = first.tree.start(permitted: ["/"], quota: 0)
   _ = second.open("/locked")
   expect second.size(log) fails Error { reason: :closed, .. }
 }

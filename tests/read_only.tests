@@ -6,7 +6,7 @@ fn start(read_only: Str) -> Run {
   tree.add_file("/draft", "draft")
   tree.add_link("/link", "/etc/ssh/key")
   tree.make_read_only(read_only)
-  tree.start(quota: 100)
+  tree.start(permitted: ["/"], quota: 100)
 }
 
 test "a read-only file can be read, but not written, removed, renamed or replaced" {

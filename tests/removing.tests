@@ -6,7 +6,7 @@ fn start() -> Run {
   tree.add_file("/data/notes", "abc")
   tree.add_link("/app/data", "/data")
   tree.add_folder("/empty")
-  tree.start(quota: 8)
+  tree.start(permitted: ["/"], quota: 8)
 }
 
 test "removing a file frees its space" {

@@ -5,7 +5,7 @@ fn start() -> Run {
   tree.add_file("/app/config", "v1")
   tree.add_file("/app/lib/code", "code")
   tree.add_link("/current", "app")
-  tree.start(quota: 100)
+  tree.start(permitted: ["/"], quota: 100)
 }
 
 test "changes are listed by their real paths, in order" {
@@ -46,7 +46,7 @@ test "a writable copy in place of a read-only file is a modification" {
   var tree = Tree.new()
   tree.add_file("/a/key", "secret")
   tree.make_read_only("/a/key")
-  var run = tree.start(quota: 100)
+  var run = tree.start(permitted: ["/"], quota: 100)
   run.rename("/a", "/b")
   run.make_folder("/a")
   run.write("/a/key", "secret")

@@ -3,7 +3,7 @@ import faketree { Error, Tree }
 test "a run changes its own copy of the tree" {
   var tree = Tree.new()
   tree.add_file("/notes", "old and long")
-  var run = tree.start(quota: 100)
+  var run = tree.start(permitted: ["/"], quota: 100)
   run.write("/notes", "new")
   run.write("/other", "more")
   expect run.read("/notes") == "new".bytes and run.list("/") == ["notes", "other"]
@@ -12,20 +12,20 @@ test "a run changes its own copy of the tree" {
 }
 
 test "a write needs a file's name, in a folder that exists" {
-  var run = Tree.new().start(quota: 100)
+  var run = Tree.new().start(permitted: ["/"], quota: 100)
   expect run.write(each("/a/b", "/a/", ""), "x") fails Error { reason: :missing, .. }
   expect run.write("/", "x") fails Error { reason: :is_folder, .. }
 }
 
 test "a write to a dangling link creates its target" {
-  var run = Tree.new().start(quota: 100)
+  var run = Tree.new().start(permitted: ["/"], quota: 100)
   run.make_link("/link", "target")
   run.write("/link", "x")
   expect run.read("/target") == "x".bytes and run.read_link("/link") == "target"
 }
 
 test "a new folder or link needs a free name" {
-  var run = Tree.new().start(quota: 100)
+  var run = Tree.new().start(permitted: ["/"], quota: 100)
   run.make_folder("/a/")
   run.make_link("/dangling", "nowhere")
   taken = each("/", "/a", "/a/..", "/dangling", "/dangling/")
@@ -40,7 +40,7 @@ test "a new folder or link needs a free name" {
 test "the quota can be filled exactly, and a write that's over it writes nothing" {
   var tree = Tree.new()
   tree.add_file("/a", "123")
-  var run = tree.start(quota: 5)
+  var run = tree.start(permitted: ["/"], quota: 5)
   expect run.write("/b", "123") fails Error { operation: :write, path: "/b", reason: :full }
   expect run.write("/a", "abcdef") fails Error { reason: :full, .. }
   expect run.list("/") == ["a"] and run.read("/a") == "123".bytes
@@ -51,7 +51,7 @@ test "the quota can be filled exactly, and a write that's over it writes nothing
 test "on a full disk, a file's own space can be reused, and names cost nothing" {
   var tree = Tree.new()
   tree.add_file("/a", "123")
-  var run = tree.start(quota: 3)
+  var run = tree.start(permitted: ["/"], quota: 3)
   run.write("/a", "abc")
   run.write("/empty", "")
   run.make_folder("/folder")
@@ -62,5 +62,5 @@ test "on a full disk, a file's own space can be reused, and names cost nothing" 
 test "a run can't start over its quota" {
   var tree = Tree.new()
   tree.add_file("/a", "123")
-  expect tree.start(quota: 2) fails Error { operation: :start, reason: :full, .. }
+  expect tree.start(permitted: ["/"], quota: 2) fails Error { operation: :start, reason: :full, .. }
 }
