@@ -129,6 +129,8 @@ pub fn real_path(store: Store, id: NodeId) -> Text? {
 pub fn path_to(store: Store, place: Place) -> Text {
   var names: List<Str> = [place.name], at = place.folder
   while store.node(at).place is some(above) {
+    decreases store.rank(at)
+
     names.push(above.name)
     at = above.folder
   }

@@ -94,9 +94,6 @@ pub fn rename(store: Store, from: Str, to: Str) -> Plan fails Reason {
   links = Set.of(source_links + target.links).keys()
   if target.wants_folder and store.node(id).content is not :folder { fail :not_folder }
   if target.occupant == id { return Plan { effect: none, links } }
-
-  // A folder that was moved into itself would be cut off from the root.
-  if store.is_within(target.place.folder, id) { fail :invalid }
   Plan { effect: :move(id, target.place), links }
 }
 

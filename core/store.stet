@@ -2,6 +2,9 @@
 //
 // A change is described as an Effect. `refusal` says whether it may happen, and `apply` can't fail,
 // so no change is ever half made.
+
+part ranks
+
 import ./reasons { Reason }
 
 pub type NodeId = distinct Int
@@ -58,6 +61,7 @@ pub type Store {
   next_handle: Int = 1,
   pub readonly used: Size,
   pub readonly quota: Size,
+  ranks: ProofOnly<List<Rank>> = proof_only([Rank { value: 0 }]),
 }
   // Used space is the bytes in the files that are kept, and those are the named and the open ones.
   claim @used == @nodes.values().sum(node => node.content.size())
@@ -71,7 +75,7 @@ pub type Store {
   claim @used <= @quota
   claim @nodes.get(root) is some(top) and top.content is :folder and top.place is none
   // No id or handle is given out twice.
-  claim every id, _ in @nodes { Int(id) < @next_id }
+  claim every id, _ in @nodes { 0 <= Int(id) < @next_id }
   claim every handle, _ in @handles { Int(handle) < @next_handle }
   // A folder and its entries agree about each name.
   claim every id, node in @nodes {
@@ -86,6 +90,8 @@ pub type Store {
         and place.name == name
     }
   }
+  // An entry ranks above its folder, so going up from any name ends, at the root.
+  claim @ranks.size == @next_id and is_ranked(@nodes, @ranks)
   // A read-only entry is never a deleted one, and never changes.
   claim every id, node in @nodes {
     if node.is_read_only { id == root or node.place is not none }
@@ -148,9 +154,18 @@ pub fn Store.subtree(self, top: NodeId) -> List<NodeId> {
 }
 
 // Whether an entry is `top` or is somewhere below it.
-pub fn Store.is_within(self, id: NodeId, top: NodeId) -> Bool {
+fn Store.is_within(self, id: NodeId, top: NodeId) -> Bool {
+  claim result == lies_within(@nodes, @ranks, id, top)
+  claim terminates
+
   var at = id
-  while at != top { at = @nodes[at].place?.folder else return false }
+  while at != top {
+    invariant lies_within(@nodes, @ranks, at, top) == lies_within(@nodes, @ranks, id, top)
+    decreases @rank(at)
+
+    at = @nodes.get(at)?.place?.folder else return false
+  }
+
   true
 }
 
@@ -174,6 +189,9 @@ fn Store.is_pinned(self, id: NodeId) -> Bool {
 
 fn Store.refusal_to_move(self, id: NodeId, to: Place) -> Reason? {
   node = @nodes.get(id) else return :missing
+
+  // A folder that was moved into itself would be cut off from the root.
+  if @is_within(to.folder, id) { return :invalid }
   if @is_pinned(id) { return :read_only }
   replaced = @at(to) else return @refusal_to_name(to)
   target = @nodes.get(replaced) else return :missing
@@ -215,7 +233,11 @@ pub fn Store.apply(edit self, take effect: Effect) {
       @unlink(id)
     }
     :move(id, to) => {
-      if @at(to) is some(replaced) { @unlink(replaced) }
+      if @at(to) is some(replaced) {
+        @unlink(replaced)
+        proof unlinking_puts_nothing_within(old @nodes, @nodes, @ranks, to.folder, id)
+      }
+
       @relocate(id, to)
     }
   }
@@ -242,6 +264,7 @@ fn Store.insert(edit self, place: Place, take content: Content) -> NodeId {
 
   id = NodeId(@next_id)
   @next_id += 1
+  @ranks = proof_only(@ranks + [Rank { value: rank_of(@ranks, place.folder) + 1 }])
   @used += content.size()
   @nodes[place.folder].children[place.name] = id
   @nodes[id] = Node { content, place }
@@ -276,7 +299,9 @@ fn free_if_unused(edit nodes: Map<NodeId, Node>, edit used: Size, id: NodeId) {
 
 fn Store.relocate(edit self, id: NodeId, to: Place) {
   proved require @refusal_to_name(to) is none and not @is_pinned(id)
+  proved require not lies_within(@nodes, @ranks, to.folder, id)
 
+  @ranks = proof_only(raised(@nodes, @ranks, id, rank_of(@ranks, to.folder) + 1))
   from = @place_of(id)
   @nodes[from.folder].children.swap_remove(from.name)
   @nodes[to.folder].children[to.name] = id
