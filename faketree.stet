@@ -2,7 +2,7 @@
 
 pub module
 
-part tree, run, handles, judge, report
+part tree, run, handles, judge, faults, report
 
 import ./core/changes
 import ./core/lookup { LastLink }

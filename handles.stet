@@ -12,13 +12,15 @@ pub fn Run.open(edit self, path: Str, mode: OpenMode = :read) -> Handle fails Er
 
 // Returns `count` bytes from the offset `at`, or fewer if the file ends first.
 pub fn Run.read_at(edit self, handle: Handle, at: Size, count: Size) -> List<u8> fails Error {
-  bytes = @tree.store.bytes_of(@opening(:read_at, handle).file)
+  file = @use_handle(:read_at, handle)
+  bytes = @tree.store.bytes_of(file)
   if at >= bytes.size { return [] }
   copy bytes[at..].first_items(count)
 }
 
 pub fn Run.size(edit self, handle: Handle) -> Size fails Error {
-  @tree.store.bytes_of(@opening(:size, handle).file).size
+  file = @use_handle(:size, handle)
+  @tree.store.bytes_of(file).size
 }
 
 // Writes at an offset. If that's past the file's end, the gap is filled with zeros, which count
@@ -40,10 +42,19 @@ pub fn Run.resize(edit self, handle: Handle, size: Size) fails Error {
   @perform(call, plans.resize(opening, size))
 }
 
-// Closing a deleted file's last handle frees its space.
+// Closing a deleted file's last handle frees its space. If a scripted fault strikes, the handle
+// stays open, since a refused operation changes nothing.
 pub fn Run.close(edit self, handle: Handle) fails Error {
-  _ = @opening(:close, handle)
+  _ = @use_handle(:close, handle)
   @tree.store.close(handle)
+}
+
+// Returns a handle's file, for an operation that doesn't write to it.
+fn Run.use_handle(edit self, operation: Operation, handle: Handle) -> NodeId fails Error {
+  opening = @opening(operation, handle)
+  reached = plans.reached_by(@tree.store, :leave(opening.file))
+  @admit(Call { operation, path: opening.path }, reached)
+  opening.file
 }
 
 fn Run.write_through(edit self, operation: Operation, opening: Opening, at: Size, bytes: [u8])

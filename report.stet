@@ -18,6 +18,8 @@ pub data Report {
   escapes: List<Escape>,
   // These are in the order that they were opened.
   open_handles: List<OpenHandle>,
+  // The scripted faults that never struck. They don't count against the run.
+  unused_faults: List<Fault>,
 }
 
 // Whether the run kept to its permitted folders, and closed all that it opened.
@@ -36,6 +38,7 @@ pub fn Run.report(self) -> Report {
     forbidden_changes: net.filter(change => not @judge.permits(change.path())),
     escapes: @judge.escapes.keys(),
     open_handles: @open_handles(),
+    unused_faults: @unused_faults(),
   }
 }
 
@@ -54,6 +57,7 @@ Report is Shown {
     for change in @forbidden_changes { lines.push("not permitted: {change}") }
     for escape in @escapes { lines.push("escaped: {escape}") }
     for handle in @open_handles { lines.push("left open: {handle}") }
+    for fault in @unused_faults { lines.push("never struck: {fault}") }
     lines.join("\n")
   }
 }

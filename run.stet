@@ -3,7 +3,12 @@ part of faketree
 
 // One run of the code under test, on its own copy of a tree. It's unique so that a test can't hand
 // a copy to the code by accident, and then judge the untouched original.
-pub unique type Run { pub readonly tree: Tree, tree_at_start: Tree, judge: Judge }
+pub unique type Run {
+  pub readonly tree: Tree,
+  tree_at_start: Tree,
+  judge: Judge,
+  faults: List<ScriptedFault> = [],
+}
   // A refused operation leaves the tree unchanged.
   claim every method {
     if fails {
@@ -31,17 +36,42 @@ pub fn Tree.start(self, permitted: [Str], quota: Size) -> Run fails Error {
 // Returns the number of bytes that are left of the quota.
 pub fn Run.free_space(self) -> Size { @tree.store.quota - @tree.store.used }
 
-pub fn Run.read(edit self, path: Str) -> List<u8> fails Error { @tree.read(path) }
+// These six answer as Tree's methods do, except that a scripted fault can strike them.
+pub fn Run.read(edit self, path: Str) -> List<u8> fails Error {
+  bytes = @tree.read(path)
+  @look(Call { operation: :read, path }, :follow)
+  bytes
+}
 
-pub fn Run.read_link(edit self, path: Str) -> Text fails Error { @tree.read_link(path) }
+pub fn Run.read_link(edit self, path: Str) -> Text fails Error {
+  target = @tree.read_link(path)
+  @look(Call { operation: :read_link, path }, :keep)
+  target
+}
 
-pub fn Run.real_path(edit self, path: Str) -> Text fails Error { @tree.real_path(path) }
+pub fn Run.real_path(edit self, path: Str) -> Text fails Error {
+  resolved = @tree.real_path(path)
+  @look(Call { operation: :real_path, path }, :follow)
+  resolved
+}
 
-pub fn Run.list(edit self, path: Str) -> List<Text> fails Error { @tree.list(path) }
+pub fn Run.list(edit self, path: Str) -> List<Text> fails Error {
+  names = @tree.list(path)
+  @look(Call { operation: :list, path }, :follow)
+  names
+}
 
-pub fn Run.stat(edit self, path: Str) -> Stat? fails Error { @tree.stat(path) }
+pub fn Run.stat(edit self, path: Str) -> Stat? fails Error {
+  found = @tree.stat(path)
+  @look(Call { operation: :stat, path }, :follow)
+  found
+}
 
-pub fn Run.stat_no_follow(edit self, path: Str) -> Stat? fails Error { @tree.stat_no_follow(path) }
+pub fn Run.stat_no_follow(edit self, path: Str) -> Stat? fails Error {
+  found = @tree.stat_no_follow(path)
+  @look(Call { operation: :stat, path }, :keep)
+  found
+}
 
 // Creates a file or replaces its bytes. If they don't all fit, none are written.
 pub fn Run.write(edit self, path: Str, bytes: [u8]) fails Error {
@@ -98,15 +128,21 @@ pub fn Run.rename(edit self, from: Str, to: Str) fails Error {
   @perform(call, plans.rename(@tree.store, from, to) catch reason { fail call.error(reason) })
 }
 
+fn Run.look(edit self, call: Call, last_link: LastLink) fails Error {
+  @admit(call, reached_by_path(@tree.store, call.path, last_link))
+}
+
 // Every change to the tree's entries goes through here.
 fn Run.perform(edit self, call: Call, take plan: Plan) fails Error {
-  claim if succeeds and old plan.effect is some(effect) {
-    every real_path in plans.touched_by(old @tree.store, effect) { @judge.accounts_for(real_path) }
+  claim if succeeds {
+    every real_path in plans.touched_by(old @tree.store, old plan.effect) {
+      @judge.accounts_for(real_path)
+    }
   }
 
-  Plan { effect: wanted, links } = take plan
-  effect = wanted else return
+  Plan { effect, links } = take plan
   if @tree.store.refusal(effect) is some(reason) { fail call.error(reason) }
+  @admit(call, plans.reached_by(@tree.store, effect))
   @judge.observe(call, links, plans.touched_by(@tree.store, effect))
   @tree.store.apply(effect)
 }

@@ -34,9 +34,8 @@ pub fn Tree.make_read_only(edit self, path: Str) fails Error {
 
 fn Tree.add(edit self, call: Call, take content: Content) fails Error {
   plan = plans.add_with_parents(@store, call.path, content) catch reason { fail call.error(reason) }
-  effect = plan.effect else return
-  if @store.refusal(effect) is some(reason) { fail call.error(reason) }
-  @store.apply(effect)
+  if @store.refusal(plan.effect) is some(reason) { fail call.error(reason) }
+  @store.apply(take plan.effect)
 }
 
 // Returns the bytes of the file that a path leads to.

@@ -139,8 +139,8 @@ pub fn path_to(store: Store, place: Place) -> Text {
 }
 
 // Returns the real path that a path leads to, or would once its missing names had been made.
-pub fn destination(store: Store, path: Str) -> Text fails Reason {
-  match follow(store, path).end {
+pub fn destination(store: Store, path: Str, last_link: LastLink = :follow) -> Text fails Reason {
+  match follow(store, path, last_link).end {
     :found(id) => real_path(store, id) else panic("what a path leads to isn't deleted")
     :missing(gap) => ([path_to(store, gap.place)] + gap.names_below()).join("/")
   }

@@ -3,9 +3,8 @@ import ./lookup { follow, path_to }
 import ./reasons { Reason }
 import ./store { Addition, Content, Effect, NodeId, Opening, Place, Splice, Store }
 
-// There's no effect if there's nothing to do. `links` are those that the request's paths went
-// through.
-pub data Plan { effect: Effect?, links: List<Text> }
+// `links` are those that the request's paths went through.
+pub data Plan { effect: Effect, links: List<Text> }
 
 // Returns the real paths that an effect would change. For a move they're its two ends, and a
 // deleted file has none.
@@ -16,10 +15,20 @@ pub fn touched_by(store: Store, effect: Effect) -> List<Text> {
       for at, name in addition.below { touched.push("{touched[at]}/{name}") }
       touched
     }
-    :splice(splice) => [splice.file].filter_map(id => lookup.real_path(store, id))
+    :splice(splice) => paths_of(store, splice.file)
     :remove(ids) => ids.map(id => path_to(store, store.place_of(id)))
     :move(id, to) => [path_to(store, store.place_of(id)), path_to(store, to)]
+    :leave(_) => []
   }
+}
+
+// Returns the real paths that an effect is about, whether or not it changes them.
+pub fn reached_by(store: Store, effect: Effect) -> List<Text> {
+  if effect is :leave(id) { paths_of(store, id) } else { touched_by(store, effect) }
+}
+
+fn paths_of(store: Store, id: NodeId) -> List<Text> {
+  if lookup.real_path(store, id) is some(path) { [path] } else { [] }
 }
 
 // Plans a new entry, along with any folders above it that are missing. If a folder is wanted, it
@@ -29,7 +38,7 @@ pub fn add_with_parents(store: Store, path: Str, take content: Content) -> Plan 
   gap = match route.end {
     :missing(gap) => gap
     :found(id) if content is :folder and store.node(id).content is :folder => {
-      return Plan { effect: none, links: route.links }
+      return Plan { effect: :leave(id), links: route.links }
     }
     :found(_) => fail :exists
   }
@@ -93,7 +102,7 @@ pub fn rename(store: Store, from: Str, to: Str) -> Plan fails Reason {
   target = lookup.slot(store, to) else fail :invalid
   links = Set.of(source_links + target.links).keys()
   if target.wants_folder and store.node(id).content is not :folder { fail :not_folder }
-  if target.occupant == id { return Plan { effect: none, links } }
+  if target.occupant == id { return Plan { effect: :leave(id), links } }
   Plan { effect: :move(id, target.place), links }
 }
 
@@ -126,7 +135,12 @@ pub fn open(store: Store, path: Str, mode: OpenMode) -> (Plan, Place) fails Reas
       if mode == :create_new { fail :exists }
       if node.content is :folder { fail :is_folder }
       if mode != :read and node.is_read_only { fail :read_only }
-      effect: Effect? = if mode == :create { :splice(Splice { file, size: 0 }) } else { none }
+      effect: Effect = if mode == :create {
+        :splice(Splice { file, size: 0 })
+      } else {
+        :leave(file)
+      }
+
       (Plan { effect, links: route.links }, store.place_of(file))
     }
     :missing(gap) => {
@@ -139,7 +153,9 @@ pub fn open(store: Store, path: Str, mode: OpenMode) -> (Plan, Place) fails Reas
 
 pub fn write_at(store: Store, opening: Opening, at: Size, bytes: [u8]) -> Plan fails Reason {
   // A file doesn't grow to reach a write of no bytes.
-  if bytes.is_empty() { return Plan { effect: none, links: opening.links } }
+  if bytes.is_empty() {
+    return Plan { effect: :leave(opening.file), links: opening.links }
+  }
 
   // No quota is larger than the largest Size.
   end = Size.of(at + bytes.size) else fail :full

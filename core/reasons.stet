@@ -12,4 +12,8 @@ pub table Reason | message: Str {
   closed         | "the handle isn't open"
   not_writable   | "the handle was opened only to read"
   invalid        | "the path can't be used for that"
+  // Only a scripted fault gives these.
+  denied         | "permission denied"
+  busy           | "it's busy"
+  device_error   | "the device failed"
 }

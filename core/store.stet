@@ -53,6 +53,8 @@ pub type Effect =
   | remove(List<NodeId>)
   // This replaces whatever has the new name.
   | move(NodeId, Place)
+  // The entry is already as it should be.
+  | leave(NodeId)
 
 pub type Store {
   nodes: Map<NodeId, Node>,
@@ -177,6 +179,7 @@ pub fn Store.refusal(self, effect: Effect) -> Reason? {
     :splice(splice) => @refusal_to_splice(splice)
     :remove(ids) => if ids.any(id => @is_pinned(id)) { :read_only } else { none }
     :move(id, to) => @refusal_to_move(id, to)
+    :leave(_) => none
   }
 }
 
@@ -240,6 +243,7 @@ pub fn Store.apply(edit self, take effect: Effect) {
 
       @relocate(id, to)
     }
+    :leave(_) => {}
   }
 }
 

@@ -1,0 +1,74 @@
+// Scripted errors.
+part of faketree
+
+// An error to give to some of a run's calls. It only matches a call that would otherwise have
+// succeeded, and the call that it strikes changes nothing.
+pub data Fault {
+  reason: Reason = :device_error,
+  // If none are listed, it matches all but `close`. Striking that leaves the handle open, so a run
+  // would be blamed for a leak that it couldn't help.
+  operations: List<Operation> = [],
+  // If there's a path, it only matches a call that lands at or below it, by whatever spelling.
+  // Links in this path are resolved at the time of each call, so the run may be what makes them.
+  path: Text? = none,
+  // The number of matching calls that succeed first.
+  after: Size = 0,
+  // The number of calls that it then strikes, or none for all of them.
+  times: Size? = 1,
+}
+
+Fault is Shown {
+  fn text(self) -> Text {
+    names = @operations.map(operation => operation.name)
+    calls = if names.is_empty() { "any call" } else { names.join(" or ") }
+    place = if @path is some(path) { " at {path}" } else { "" }
+    "{@reason.name} for {calls}{place}, after {@after}"
+  }
+}
+
+// Adds a fault, which counts calls from now on. If several are due at one call, the earliest
+// strikes it, and the others wait for the next.
+pub fn Run.script(edit self, take fault: Fault) { @faults.push(ScriptedFault { fault }) }
+
+type ScriptedFault { fault: Fault, passed: Size = 0, struck: Size = 0 }
+
+fn ScriptedFault.is_due(self) -> Bool {
+  @passed >= @fault.after
+    and (@fault.times is none or (@fault.times is some(times) and @struck < times))
+}
+
+// Fails if a fault strikes a call that lands at these real paths, and otherwise counts the call.
+fn Run.admit(edit self, call: Call, reached: [Text]) fails Error {
+  claim identical(@tree, old @tree) and identical(@judge, old @judge)
+
+  var matching = List<Int>()
+  for index, scripted in @faults {
+    if scripted.fault.matches(@tree.store, call.operation, reached) { matching.push(index) }
+  }
+
+  if matching.first_where(index => @faults[index].is_due()) is some(due) {
+    @faults[due].struck += 1
+    fail call.error(@faults[due].fault.reason)
+  }
+
+  for index in matching { @faults[index].passed += 1 }
+}
+
+fn Fault.matches(self, current: Store, operation: Operation, reached: [Text]) -> Bool {
+  is_listed = if @operations.is_empty() { operation != :close } else { @operations.has(operation) }
+  if not is_listed { return false }
+  path = @path else return true
+
+  // If the path is a link's, it stands for both the link and what that leads to.
+  tops = reached_by_path(current, path, :keep) + reached_by_path(current, path, :follow)
+  tops.any(top => reached.any(real_path => paths.is_within(real_path, top)))
+}
+
+// Returns the real path that a path leads to. There's none if it runs into a loop or a file.
+fn reached_by_path(current: Store, path: Str, last_link: LastLink) -> List<Text> {
+  [lookup.destination(current, path, last_link) catch _ { return [] }]
+}
+
+fn Run.unused_faults(self) -> List<Fault> {
+  @faults.filter(scripted => scripted.struck == 0).map(scripted => scripted.fault)
+}

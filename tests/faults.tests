@@ -1,0 +1,103 @@
+import faketree { Error, Fault, Reason, Run, Tree }
+
+fn start() -> Run {
+  var tree = Tree.new()
+  tree.add_file("/app/lib/code", "code")
+  tree.add_link("/current", "app")
+  tree.start(permitted: ["/app"], quota: 100)
+}
+
+// Writes to a path several times, and returns how each write ended.
+fn outcomes(edit run: Run, path: Str, count: Size) -> List<Reason?> {
+  var ends = List<Reason?>()
+  for _ in 0..count {
+    run.write(path, "x") catch e {
+      ends.push(e.reason)
+      continue
+    }
+
+    ends.push(none)
+  }
+
+  ends
+}
+
+test "a struck call changes nothing, and isn't an escape" {
+  var run = start()
+  run.script(Fault { reason: :full })
+  expect run.write("/outside", "x") fails Error {
+    operation: :write,
+    path: "/outside",
+    reason: :full,
+  }
+
+  expect "{run.report()}" == ""
+}
+
+test "a fault lets some calls through, strikes some, and is then spent" {
+  var run = start()
+  run.script(Fault { reason: :busy, after: 1, times: 2 })
+  expect outcomes(edit run, "/app/a", 4) == [none, :busy, :busy, none]
+  run.script(Fault { reason: :denied, after: 1, times: none })
+  expect outcomes(edit run, "/app/a", 4) == [none, :denied, :denied, :denied]
+}
+
+test "faults that are due together take turns" {
+  var run = start()
+  run.script(Fault { reason: :busy })
+  run.script(Fault { reason: :full, after: 1 })
+  run.script(Fault { reason: :denied })
+  expect outcomes(edit run, "/app/a", 5) == [:busy, :denied, none, :full, none]
+}
+
+test "a call that's refused anyway doesn't count" {
+  var run = start()
+  run.script(Fault {})
+  expect run.read("/nothing") fails Error { reason: :missing, .. }
+  expect run.write("/app/big", "x".repeat(200)) fails Error { reason: :full, .. }
+  expect run.stat("/nothing") fails Error { reason: :device_error, .. }
+}
+
+test "a fault's path matches however either is spelled" {
+  var run = start()
+  run.script(Fault { path: each("/app/lib", "/current/lib/", "/current/lib/code"), times: none })
+  run.write("/app/library", "")
+  path = each("/app/lib/code", "current/lib/code")
+  expect run.read(path) fails Error { reason: :device_error, .. }
+  expect run.open(path) fails Error { reason: :device_error, .. }
+  expect run.rename("/app/library", path) fails Error { reason: :device_error, .. }
+  expect run.remove_tree("/app") fails Error { reason: :device_error, .. }
+}
+
+test "a fault's path can go through a link that the run makes" {
+  var run = start()
+  run.script(Fault { operations: [:write, :remove], path: "/app/next", times: 2 })
+  run.make_link("/app/next", "lib")
+  expect run.write("/app/lib/code", "") fails Error { reason: :device_error, .. }
+  expect run.remove("/app/next") fails Error { reason: :device_error, .. }
+}
+
+test "a fault strikes a handle's calls, but close only if it's listed" {
+  var run = start()
+  code = run.open("/current/lib/code", :update)
+  other = run.open("/current/lib/code")
+  run.script(Fault { path: "/app", times: none })
+  expect run.read_at(code, 0, 1) fails Error { operation: :read_at, reason: :device_error, .. }
+  expect run.append(code, "x") fails Error { operation: :append, reason: :device_error, .. }
+  run.close(other)
+  run.script(Fault { operations: [:close] })
+  expect run.close(code) fails Error { reason: :device_error, .. }
+  expect run.report().open_handles.size == 1
+  run.close(code)
+}
+
+test "a fault that never struck is reported, but isn't held against the run" {
+  var run = start()
+  run.script(Fault { operations: [:rename, :remove], path: "/app", after: 1 })
+  run.remove("/app/lib/code")
+  expect run.report().is_clean()
+  expect "{run.report()}" == """
+    removed /app/lib/code
+    never struck: device_error for rename or remove at /app, after 1
+    """
+}
