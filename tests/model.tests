@@ -1,0 +1,189 @@
+// A slow and plain file system to compare the real one with. It keeps one table of whole paths,
+// and shares no code with the package. It only says whether a call is refused, and not why.
+pub data Refused {}
+
+pub type Shape = folder | file(Int) | link(Text)
+pub data Entry { shape: Shape, is_read_only: Bool = false }
+pub data Opened { file: Int, can_write: Bool }
+
+pub data Model {
+  entries: Map<Text, Entry> = Map.of_pairs([("/", Entry { shape: :folder })]),
+  // The bytes of every file that there has ever been, by its number.
+  files: List<List<u8>> = [],
+  // Every handle that there has ever been, or none once it's closed.
+  handles: List<Opened?> = [],
+  // Each path that has been changed.
+  touched: Set<Text> = Set(),
+}
+
+pub fn is_under(path: Str, top: Str) -> Bool { top == "/" or "{path}/".starts_with("{top}/") }
+
+fn parent(path: Str) -> Text {
+  (before, _) = path.cut_last('/')
+  if before.is_empty() { "/" } else { before }
+}
+
+// Returns the real path that a path leads to. Only its last name may be missing.
+pub fn Model.resolve(self, path: Str, follows_last: Bool, from: Str = "/", depth: Int = 0) -> Text {
+  // Links can only nest deeper than there are entries by going round.
+  if depth > @entries.size { fail Refused {} }
+  var at: Text = if path.starts_with("/") { "/" } else { from }
+  names = path.split('/').filter(name => not name.is_empty())
+  for index, name in names {
+    if @entries.get(at)?.shape != :folder { fail Refused {} }
+    folder = copy at
+    at = if name == "." {
+      at
+    } else if name == ".." {
+      parent(at)
+    } else {
+      "{at.trim_suffix("/")}/{name}"
+    }
+
+    if @entries.get(at)?.shape is some(:link(target)) and (follows_last or index < names.size - 1) {
+      at = @resolve(target, true, folder, depth + 1)
+    }
+  }
+
+  at
+}
+
+// Returns the real path of a path's last name, which can't be dots.
+fn Model.name_of(self, path: Str) -> Text {
+  if path.ends_with(".") { fail Refused {} }
+  @resolve(path, false)
+}
+
+fn Model.shape_at(self, real_path: Str) -> Shape {
+  @entries.get(real_path)?.shape else fail Refused {}
+}
+
+pub fn Model.path_of(self, file: Int) -> Text? {
+  @entries.keys().first_where(path => @entries[path].shape == :file(file))
+}
+
+pub fn Model.used_space(self) -> Int {
+  var total = 0
+  for file, bytes in @files {
+    is_open = @handles.any(handle => handle?.file == file)
+    if is_open or @path_of(file) is not none { total += bytes.size }
+  }
+
+  total
+}
+
+// Adds an entry at a real path, or with none, takes one away.
+fn Model.set(edit self, real_path: Str, take entry: Entry?) {
+  if @entries[parent(real_path)].is_read_only { fail Refused {} }
+  if @entries.has(real_path) == (entry is not none) { fail Refused {} }
+  if @entries.get(real_path)?.is_read_only == true { fail Refused {} }
+  if entry is some(new) { @entries[real_path] = new } else { @entries.swap_remove(real_path) }
+  @touched.add(real_path)
+}
+
+fn Model.set_bytes(edit self, file: Int, take bytes: List<u8>) {
+  @files[file] = bytes
+  if @path_of(file) is some(real_path) { @touched.add(real_path) }
+}
+
+// The operations below may stop halfway, so they're tried on a copy.
+
+pub fn Model.read(self, path: Str) -> List<u8> {
+  :file(file) = @shape_at(@resolve(path, true)) else fail Refused {}
+  @files[file]
+}
+
+pub fn Model.make(edit self, path: Str, take shape: Shape) { @set(@name_of(path), Entry { shape }) }
+
+pub fn Model.make_folders(edit self, path: Str) {
+  var prefix = "", has_made_one = false
+  for name in path.split('/') {
+    prefix += "/{name}"
+    if name == ".." and has_made_one { fail Refused {} }
+    if not @entries.has(@resolve(prefix, false)) {
+      @make(prefix, :folder)
+      has_made_one = true
+    }
+
+    if @shape_at(@resolve(prefix, true)) != :folder { fail Refused {} }
+  }
+}
+
+// Returns the number of the file to write to.
+pub fn Model.writable(edit self, path: Str, may_create: Bool) -> Int {
+  real_path = @resolve(path, true)
+  if may_create and not @entries.has(real_path) {
+    @set(real_path, Entry { shape: :file(@files.size) })
+    @files.push([])
+  }
+
+  :file(file) = @shape_at(real_path) else fail Refused {}
+  if @entries[real_path].is_read_only { fail Refused {} }
+  file
+}
+
+pub fn Model.write(edit self, path: Str, bytes: [u8]) {
+  @set_bytes(@writable(path, true), copy bytes)
+}
+
+pub fn Model.remove(edit self, path: Str, wants_folder: Bool) {
+  real_path = @name_of(path)
+  if (@shape_at(real_path) == :folder) != wants_folder { fail Refused {} }
+  if @entries.count((other, _) => is_under(other, real_path)) > 1 { fail Refused {} }
+  @set(real_path, none)
+}
+
+pub fn Model.remove_tree(edit self, path: Str) {
+  top = @name_of(path)
+  _ = @shape_at(top)
+  for real_path in @entries.keys().sorted().reversed() {
+    if is_under(real_path, top) { @set(real_path, none) }
+  }
+}
+
+pub fn Model.rename(edit self, from: Str, to: Str) {
+  source = @name_of(from)
+  target = @name_of(to)
+  shape = copy @shape_at(source)
+  if source == target { return }
+  if is_under(target, source) { fail Refused {} }
+  if @entries.has(target) { @remove(target, shape == :folder) }
+  @set(source, none)
+  @set(target, Entry { shape })
+  for real_path in @entries.keys() {
+    rest = real_path.strip_prefix("{source}/") else continue
+    @entries["{target}/{rest}"] = @entries.swap_remove(real_path) else panic("it was listed")
+  }
+}
+
+pub fn Model.open_to_read(edit self, path: Str) {
+  :file(file) = @shape_at(@resolve(path, true)) else fail Refused {}
+  @handles.push(Opened { file, can_write: false })
+}
+
+pub fn Model.open_to_write(edit self, path: Str, may_create: Bool, must_create: Bool = false) {
+  if must_create and @entries.has(@name_of(path)) { fail Refused {} }
+  file = @writable(path, may_create)
+  @handles.push(Opened { file, can_write: true })
+}
+
+pub fn Model.file_of(self, handle: Int, to_write: Bool) -> Int {
+  opened = @handles[handle] else fail Refused {}
+  if to_write and not opened.can_write { fail Refused {} }
+  opened.file
+}
+
+pub fn Model.write_at(edit self, handle: Int, at: Int, bytes: [u8]) {
+  file = @file_of(handle, true)
+  for index, byte in bytes {
+    var changed = copy @files[file]
+    while changed.size <= at + index { changed.push(0) }
+    changed[at + index] = byte
+    @set_bytes(file, changed)
+  }
+}
+
+pub fn Model.resize(edit self, handle: Int, size: Size) {
+  file = @file_of(handle, true)
+  @set_bytes(file, List.filled_by(size, at => @files[file].get(at) else 0))
+}

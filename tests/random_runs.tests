@@ -1,0 +1,241 @@
+// Makes random calls on both a Run and the plain model, and compares all of both after each one.
+import faketree { Change, Error, Fault, Handle, OpenMode, Run, Tree }
+import random
+import ./model { Model, Refused, is_under }
+
+type Action =
+  | read
+  | write
+  | make_folder
+  | make_folders
+  | make_link
+  | remove
+  | remove_folder
+  | remove_tree
+  | rename
+  | open
+  | read_at
+  | write_at
+  | append
+  | resize
+  | close
+  | script
+
+// Each action uses the fields that it needs. `handle` counts the handles ever opened.
+data Step {
+  action: Action,
+  path: Text,
+  other: Text,
+  bytes: List<u8>,
+  number: Size,
+  mode: OpenMode,
+  handle: Int,
+}
+
+// There are few names, so that calls meet each other. One starts with another.
+fn random_path(edit rng: random.Rng) -> Text {
+  names: List<Text> = ["a", "a", "a", "ab", "ab", "ab", "c", "c", "..", "."]
+
+  steps = List.filled_by(1 + rng.below(2) + rng.below(2), _ => names[rng.below(names.size)])
+  if rng.below(2) == 0 { "/{steps.join("/")}" } else { steps.join("/") }
+}
+
+fn random_step(edit rng: random.Rng, model: Model) -> Step {
+  // Half of the paths are of entries that exist, or few calls would succeed.
+  existing = model.entries.key_at(rng.below(model.entries.size))
+  Step {
+    action: Action.all[rng.below(Action.all.size)],
+    path: if existing != "/" and rng.below(2) == 0 { existing } else { random_path(edit rng) },
+    other: random_path(edit rng),
+    bytes: List.filled(rng.below(6), u8(1 + rng.below(2))),
+    number: rng.below(9),
+    mode: OpenMode.all[rng.below(OpenMode.all.size)],
+    handle: max(model.handles.size - 1 - rng.below(3), 0),
+  }
+}
+
+// These two return the bytes that the step read, if it read any.
+fn take_real_step(edit run: Run, edit handles: List<Handle>, step: Step) -> List<u8> fails Error {
+  match step.action {
+    :read => return run.read(step.path)
+    :write => run.write(step.path, step.bytes)
+    :make_folder => run.make_folder(step.path)
+    :make_folders => run.make_folders(step.path)
+    :make_link => run.make_link(step.other, step.path)
+    :remove => run.remove(step.path)
+    :remove_folder => run.remove_folder(step.path)
+    :remove_tree => run.remove_tree(step.path)
+    :rename => run.rename(step.path, step.other)
+    :open => handles.push(run.open(step.path, step.mode))
+    :read_at => return run.read_at(handles[step.handle], step.number, step.bytes.size)
+    :write_at => run.write_at(handles[step.handle], step.number, step.bytes)
+    :append => run.append(handles[step.handle], step.bytes)
+    :resize => run.resize(handles[step.handle], step.number)
+    :close => run.close(handles[step.handle])
+    :script => run.script(Fault {})
+  }
+
+  []
+}
+
+fn take_model_step(edit model: Model, step: Step, quota: Int) -> List<u8> fails Refused {
+  match step.action {
+    :read => return model.read(step.path)
+    :write => model.write(step.path, step.bytes)
+    :make_folder => model.make(step.path, :folder)
+    :make_folders => model.make_folders(step.path)
+    :make_link => model.make(step.other, :link(step.path))
+    :remove => model.remove(step.path, false)
+    :remove_folder => model.remove(step.path, true)
+    :remove_tree => model.remove_tree(step.path)
+    :rename => model.rename(step.path, step.other)
+    :open => match step.mode {
+      :read => model.open_to_read(step.path)
+      :update => model.open_to_write(step.path, false)
+      :open_or_create => model.open_to_write(step.path, true)
+      :create_new => model.open_to_write(step.path, true, true)
+      :create => {
+        model.write(step.path, "")
+        model.open_to_write(step.path, false)
+      }
+    }
+    :read_at => {
+      bytes = model.files[model.file_of(step.handle, false)]
+      return copy bytes[
+        min(step.number, bytes.size)..min(step.number + step.bytes.size, bytes.size)
+      ]
+    }
+    :write_at => model.write_at(step.handle, step.number, step.bytes)
+    :append =>
+      model.write_at(step.handle, model.files[model.file_of(step.handle, true)].size, step.bytes)
+    :resize => model.resize(step.handle, step.number)
+    :close => {
+      _ = model.file_of(step.handle, false)
+      model.handles[step.handle] = none
+    }
+    :script => {}
+  }
+
+  if model.used_space() > quota { fail Refused {} }
+  []
+}
+
+// A picture of a tree has a description for each path.
+type Picture = Map<Text, Text>
+
+fn add_picture(tree: Tree, path: Str, edit picture: Picture) {
+  stat = tree.stat_no_follow(path) else panic("it was listed")
+  picture[path] = match stat.kind {
+    :folder => "{stat.is_read_only} folder"
+    :file => "{stat.is_read_only} file {tree.read(path).utf8_lossy()}"
+    :link => "{stat.is_read_only} link {tree.read_link(path)}"
+  }
+
+  if stat.kind != :folder { return }
+  for name in tree.list(path) {
+    add_picture(tree, "{path.trim_suffix("/")}/{name}", edit picture)
+  }
+}
+
+fn picture_of(model: Model) -> Picture {
+  Map.of(model.entries.entry_list(), entry => {
+    (
+      entry.key,
+      match entry.value.shape {
+        :folder => "{entry.value.is_read_only} folder"
+        :file(file) => "{entry.value.is_read_only} file {model.files[file].utf8_lossy()}"
+        :link(target) => "{entry.value.is_read_only} link {target}"
+      },
+    )
+  })
+}
+
+fn differences(before: Picture, after: Picture) -> List<Change> {
+  var changes = List<Change>()
+  for path in Set.of(before.keys() + after.keys()).keys().sorted() {
+    if before.get(path) == after.get(path) { continue }
+    changes.push(
+      if not before.has(path) {
+        :added(path)
+      } else if not after.has(path) {
+        :removed(path)
+      } else {
+        :modified(path)
+      }
+    )
+  }
+
+  changes
+}
+
+fn expect_agreement(run: Run, model: Model, start: Picture, permitted: Str) {
+  var picture = Picture()
+  add_picture(run.tree, "/", edit picture)
+  expect picture == picture_of(model)
+  expect run.tree.used_space() == model.used_space()
+
+  report = run.report()
+  escaped = Set.of(report.escapes.map(escape => escape.real_path))
+  outside = report.changes.filter(change => not is_under(change.path(), permitted))
+  expect report.changes == differences(start, picture) and report.forbidden_changes == outside
+  expect escaped == Set.of(model.touched.keys().filter(path => not is_under(path, permitted)))
+  expect report.open_handles.map(handle => handle.real_path)
+    == model.handles.filter_map(handle => handle).map(handle => model.path_of(handle.file))
+
+  // Whatever the model thinks was touched, nothing outside changes without an escape to explain it.
+  expect outside.all(change => escaped.any(top => is_under(change.path(), top)))
+}
+
+fn is_by_handle(action: Action) -> Bool {
+  action is :read_at | :write_at | :append | :resize | :close
+}
+
+// Returns a run and its model, after some steps and with a few entries made read-only.
+fn random_start(edit rng: random.Rng, permitted: Str) -> (Run, Model, Text) {
+  var builder = Tree.new().start(permitted: [], quota: 99)
+  var model = Model {}
+  var handles = List<Handle>()
+  for _ in 0..40 {
+    step = random_step(edit rng, model)
+    if step.action is not :write | :make_folders | :make_link { continue }
+    _ = take_real_step(edit builder, edit handles, step) catch _ { continue }
+    _ = take_model_step(edit model, step, 99)
+  }
+
+  var tree = copy builder.tree
+  for path, edit entry in model.entries {
+    entry.is_read_only = path != "/" and rng.below(8) == 0
+    if entry.is_read_only { tree.make_read_only(path) }
+  }
+
+  model.touched.clear()
+  real_path = model.resolve(permitted, true) catch _ { "/" }
+  spelling = if real_path == "/" { "/" } else { permitted }
+  (tree.start(permitted: [spelling], quota: model.used_space() + rng.below(20)), model, real_path)
+}
+
+test "a run agrees with the plain model after every call" (seed: Int) {
+  var rng = random.new(seed), handles = List<Handle>(), faults = 0
+  var (run, model, permitted) = random_start(edit rng, "/a")
+  quota = model.used_space() + run.free_space()
+  start = picture_of(model)
+  for _ in 0..200 {
+    step = random_step(edit rng, model)
+    if is_by_handle(step.action) and handles.is_empty() { continue }
+
+    var changed = copy model
+    var expected: List<u8>? = some(take_model_step(edit changed, step, quota)) catch _ { none }
+    if step.action == :script {
+      faults += 1
+    } else if faults > 0 and expected is not none and step.action != :close {
+      faults -= 1
+      expected = none
+    }
+
+    if expected is not none { model = changed }
+    actual: List<u8>? = some(take_real_step(edit run, edit handles, step)) catch _ { none }
+    expect (step, actual) == (step, expected)
+    expect run.report().unused_faults.size == faults
+    expect_agreement(run, model, start, permitted)
+  }
+}
