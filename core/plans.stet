@@ -1,5 +1,5 @@
 // Turns each request into the effect that it would have, without changing anything.
-import ./lookup { follow, path_to }
+import ./lookup { Slot, follow, path_to }
 import ./reasons { Reason }
 import ./store { Addition, Content, Effect, NodeId, Opening, Place, Splice, Store }
 
@@ -80,39 +80,39 @@ pub fn write(store: Store, path: Str, bytes: [u8]) -> Plan fails Reason {
 
 // Plans to remove a file or a link.
 pub fn remove(store: Store, path: Str) -> Plan fails Reason {
-  (id, links) = named_entry(store, path)
+  slot = lookup.slot(store, path) else fail :is_folder
+  id = entry_in(store, slot)
   if store.node(id).content is :folder { fail :is_folder }
-  Plan { effect: :remove([id]), links }
+  Plan { effect: :remove([id]), links: slot.links }
 }
 
 pub fn remove_folder(store: Store, path: Str) -> Plan fails Reason {
-  (id, links) = named_entry(store, path)
+  slot = lookup.slot(store, path) else fail :invalid
+  id = entry_in(store, slot)
   if store.node(id).content is not :folder { fail :not_folder }
   if not store.node(id).children.is_empty() { fail :not_empty }
-  Plan { effect: :remove([id]), links }
+  Plan { effect: :remove([id]), links: slot.links }
 }
 
 pub fn remove_tree(store: Store, path: Str) -> Plan fails Reason {
-  (id, links) = named_entry(store, path)
-  Plan { effect: :remove(store.subtree(id)), links }
+  slot = lookup.slot(store, path) else fail :invalid
+  Plan { effect: :remove(store.subtree(entry_in(store, slot))), links: slot.links }
 }
 
 pub fn rename(store: Store, from: Str, to: Str) -> Plan fails Reason {
-  (id, source_links) = named_entry(store, from)
-  target = lookup.slot(store, to) else fail :invalid
-  links = Set.of(source_links + target.links).keys()
+  (some(source), some(target)) =
+    (lookup.slot(store, from), lookup.slot(store, to)) else fail :invalid
+  id = entry_in(store, source)
   if target.wants_folder and store.node(id).content is not :folder { fail :not_folder }
-  if target.occupant == id { return Plan { effect: :leave(id), links } }
-  Plan { effect: :move(id, target.place), links }
+  effect: Effect = if target.occupant == id { :leave(id) } else { :move(id, target.place) }
+  Plan { effect, links: Set.of(source.links + target.links).keys() }
 }
 
-// Returns the entry that a path's last name belongs to, which may be a link, and the links that
-// were followed on the way to it.
-fn named_entry(store: Store, path: Str) -> (NodeId, List<Text>) fails Reason {
-  slot = lookup.slot(store, path) else fail :invalid
+// Returns the entry that has a slot's name, which may be a link.
+fn entry_in(store: Store, slot: Slot) -> NodeId fails Reason {
   id = slot.occupant else fail :missing
   if slot.wants_folder and store.node(id).content is not :folder { fail :not_folder }
-  (id, slot.links)
+  id
 }
 
 // How to open a file. Any handle can read, and all but those opened with `read` can write.
