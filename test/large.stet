@@ -1,0 +1,79 @@
+// Puts trees that are far larger than a test's through each operation, and prints how long it took.
+import faketree { Fault, Handle, Run, Tree }
+
+fn start(tree: Tree) -> Run { tree.start(permitted: ["/app"], quota: 1 << 30) }
+
+fn confirm(is_right: Bool) {
+  if not is_right { panic("a large tree gave a wrong answer") }
+}
+
+fn many_files(count: Size) {
+  var tree = Tree.new()
+  for n in 0..count { tree.add_file("/app/old/{n}", "data") }
+  var run = start(tree)
+  run.script(Fault { path: "/elsewhere" })
+  run.make_folder("/outside")
+  for name in run.list("/app/old") { run.write("/outside/{name}", run.read("/app/old/{name}")) }
+  for n in 0..count / 2 { run.rename("/app/old/{n}", "/app/{n}") }
+  run.remove_tree("/app")
+  report = run.report()
+  confirm(report.escapes.size == count + 1 and report.changes.size == 2 * count + 3)
+  confirm(run.tree.used_space() == 4 * count)
+}
+
+fn many_handles(count: Size) {
+  var run = start(Tree.new()), handles = List<Handle>()
+  run.make_folder("/app")
+  for _ in 0..count {
+    handles.push(run.open("/app/temp", :create_new))
+    run.remove("/app/temp")
+  }
+
+  confirm(run.report().open_handles.size == count)
+  for handle in handles { run.close(handle) }
+  confirm(run.report().is_clean())
+}
+
+fn many_appends(count: Size) {
+  var run = start(Tree.new())
+  log = run.open("/log", :create)
+  line = "x".repeat(100)
+  for _ in 0..count { run.append(log, line) }
+  for n in 0..count { confirm(run.read_at(log, 100 * n, 100).size == 100) }
+  confirm(run.size(log) == 100 * count and run.report().escapes.size == 2)
+}
+
+fn deep_folders(depth: Size) {
+  var run = start(Tree.new())
+  bottom = "/app{"/d".repeat(depth)}"
+  run.make_folders(bottom)
+  run.write("{bottom}/file", "x")
+  confirm(run.report().changes.size == depth + 2)
+  run.remove_tree("/app")
+  confirm(run.report().changes.is_empty())
+}
+
+fn long_chain_of_links(count: Size) {
+  var tree = Tree.new()
+  for n in 0..count { tree.add_link("/app/{n}", "{n + 1}") }
+  var run = start(tree)
+  run.write("/app/0", "x")
+  run.remove("/app/{count}")
+  run.make_link("/app/{count}", "0")
+  _ = run.read("/app/0") catch error { return confirm(error.reason == :link_loop) }
+  confirm(false)
+}
+
+fn timed(title: Str, work: fn() fails faketree.Error) {
+  began = Clock.monotonic()
+  work()
+  Console.print("{title}: {Clock.monotonic() - began}")
+}
+
+fn main() {
+  timed("200,000 files", () => many_files(200_000))
+  timed("200,000 open handles", () => many_handles(200_000))
+  timed("1,000,000 appends", () => many_appends(1_000_000))
+  timed("5,000 levels of folders", () => deep_folders(5000))
+  timed("200,000 links in a chain", () => long_chain_of_links(200_000))
+}
