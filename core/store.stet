@@ -113,6 +113,14 @@ spec fn keeps_read_only(before: Map<NodeId, Node>, after: Map<NodeId, Node>) -> 
   }
 }
 
+spec fn keeps_open_files(before: Map<NodeId, Node>, after: Map<NodeId, Node>) -> Bool {
+  every id, was in before {
+    if was.open_count > 0 {
+      after.get(id) is some(now) and now.content == was.content and now.open_count == was.open_count
+    }
+  }
+}
+
 fn entry_at(nodes: Map<NodeId, Node>, place: Place) -> NodeId? {
   (try nodes.get(place.folder)).children.get(place.name)
 }
@@ -226,12 +234,17 @@ fn Store.refusal_to_name(self, place: Place) -> Reason? {
 pub fn Store.apply(edit self, take effect: Effect) {
   proved require @refusal(effect) is none
 
+  // An open file keeps its handles and its bytes, even if it's deleted, moved or replaced.
+  claim identical(@handles, old @handles)
+  claim if old effect is not :splice(_) { keeps_open_files(old @nodes, @nodes) }
+
   match take effect {
     :add(addition) => @add(addition)
     :splice(splice) => @splice(splice)
     :remove(ids) => for id in ids {
       invariant every other in ids { not @is_pinned(other) }
       invariant keeps_read_only(old @nodes, @nodes)
+      invariant keeps_open_files(old @nodes, @nodes)
 
       @unlink(id)
     }
@@ -250,12 +263,14 @@ pub fn Store.apply(edit self, take effect: Effect) {
 fn Store.add(edit self, take addition: Addition) {
   proved require @refusal_to_name(addition.place) is none
   proved require @refusal_to_grow(addition.content.size()) is none
+  claim keeps_open_files(old @nodes, @nodes)
 
   Addition { place, below, content } = take addition
   var next = place
   for name in below {
     invariant @refusal_to_name(next) is none
     invariant keeps_read_only(old @nodes, @nodes)
+    invariant keeps_open_files(old @nodes, @nodes)
 
     next = Place { folder: @insert(next, :folder), name }
   }
