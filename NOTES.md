@@ -12,3 +12,15 @@
 5. A write is judged by where it lands after links are resolved, and nothing outside the permitted folders changes without the report saying so.
 6. A loop of links gives an error, and never a hang.
 7. The report lists exactly the paths that differ from the start, and exactly the handles that are still open.
+
+## Other rules
+- A relative path starts at the root. Names are case-sensitive and of any length. An empty path is `:missing`, and one with a zero byte is `:invalid`.
+- A chain of links may be any length, where Linux stops at 40. There are no hard links, owners or times.
+- Only a file's bytes take space, including the zeros of a gap. A write that doesn't fit writes nothing.
+- `make_folders` and `remove_tree` do all of their work or none. `make_folders` refuses `..` after a folder that's missing.
+- A read-only folder can't gain or lose names, but its files can be written. A folder can be moved with read-only entries inside it. A run can't change what's read-only.
+- The permitted paths are resolved once, at the start, and needn't exist. A run may make or remove a permitted folder itself, but making a missing folder above it is an escape.
+- A change that goes straight outside, through no link, is an escape too, and so is rewriting a file there with the same bytes. Reading outside, opening a file there without changing it, and making a link that points there are not.
+- A rename is judged at both ends. A write by a handle is judged where its file is at that time, and one to a deleted file is never an escape.
+- A scripted error only counts and strikes calls that would otherwise have succeeded. It strikes `close` only if it lists that, and the handle then stays open.
+- A second run on an earlier run's tree starts with no open handles. A handle is only meaningful in the run that opened it.

@@ -1,4 +1,5 @@
-// An in-memory file system for tests.
+// An in-memory file system for tests. Build a Tree, start a Run on it, pass that through the code
+// under test, and then judge the run by its Report.
 
 pub module
 

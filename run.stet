@@ -22,8 +22,8 @@ pub unique type Run {
 // exist yet. Their links are resolved now, so the run gains nothing by changing one. A change
 // anywhere else goes through, and is reported as an escape.
 //
-// The quota is the most bytes that all the files may hold, including those that are
-// already there, so this fails with `:full` if those are over it.
+// The quota is the most bytes that all the files may hold, including those that are already there,
+// so this fails with `:full` if those are over it.
 pub fn Tree.start(self, permitted: [Str], quota: Size) -> Run fails Error {
   var tree = copy self
 
