@@ -108,3 +108,16 @@ test "a permitted path has to be one that could exist" {
   expect start("/etc/hosts/inner") fails Error { operation: :start, reason: :not_folder, .. }
   expect start(each("", "/new/..")) fails Error { operation: :start, reason: :missing, .. }
 }
+
+test "each of several permitted paths counts" {
+  var run = Tree.new().start(permitted: ["/a", "/b", "/c"], quota: 0)
+  for path in ["/c", "/b", "/d", "/a"] { run.make_folder(path) }
+  expect escaped_to(run) == ["/d"] and run.report().forbidden_changes == [:added("/d")]
+}
+
+test "a rename's escape has the links of both its paths, each once" {
+  var run = start()
+  run.rename("/shortcut/notes", each("/app/conf/notes", "/shortcut/conf/notes"))
+  expect run.report().escapes.map(escape => "{escape}")
+    == ["rename /shortcut/notes changed /etc/notes, through /shortcut and /app/conf"]
+}

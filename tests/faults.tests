@@ -101,3 +101,15 @@ test "a fault that never struck is reported, but isn't held against the run" {
     never struck: device_error for rename or remove at /app, after 1
     """
 }
+
+test "a call on a link is matched by the link, and a call through it by what it leads to" {
+  var run = start()
+  run.script(Fault { path: "/app", times: none })
+  expect run.read_link("/current") == "app" and run.stat_no_follow("/current")?.kind == :link
+  expect run.stat("/current") fails Error { reason: :device_error, .. }
+  expect run.list("/current") fails Error { reason: :device_error, .. }
+  expect run.real_path("/current") fails Error { reason: :device_error, .. }
+  run.script(Fault { reason: :busy, path: "/current", times: none })
+  expect run.read_link("/current") fails Error { reason: :busy, .. }
+  expect run.stat_no_follow("/current") fails Error { operation: :stat, reason: :busy, .. }
+}

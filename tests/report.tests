@@ -71,3 +71,11 @@ test "handles that were left open are listed, with where their files went" {
     left open: /app/lib/code, which is deleted
     """
 }
+
+test "a run isn't clean while a handle is open" {
+  var run = start()
+  config = run.open("/app/config")
+  expect not run.report().is_clean()
+  run.close(config)
+  expect run.report().is_clean()
+}
