@@ -1,6 +1,6 @@
 // A slow and plain file system to compare the real one with. It keeps one table of whole paths,
-// and shares no code with the package. It only says whether a call is refused, and not why.
-pub data Refused {}
+// and shares no code with the package, apart from the names of the reasons for a refusal.
+import faketree { Reason, Stat }
 
 pub type Shape = folder | file(Int) | link(Text)
 pub data Entry { shape: Shape, is_read_only: Bool = false }
@@ -26,11 +26,11 @@ fn parent(path: Str) -> Text {
 // Returns the real path that a path leads to. Only its last name may be missing.
 pub fn Model.resolve(self, path: Str, follows_last: Bool, from: Str = "/", depth: Int = 0) -> Text {
   // Links can only nest deeper than there are entries by going round.
-  if depth > @entries.size { fail Refused {} }
+  if depth > @entries.size { fail Reason.link_loop }
   var at: Text = if path.starts_with("/") { "/" } else { from }
   names = path.split('/').filter(name => not name.is_empty())
   for index, name in names {
-    if @entries.get(at)?.shape != :folder { fail Refused {} }
+    if @shape_at(at) != :folder { fail Reason.not_folder }
     folder = copy at
     at = if name == "." {
       at
@@ -49,13 +49,14 @@ pub fn Model.resolve(self, path: Str, follows_last: Bool, from: Str = "/", depth
 }
 
 // Returns the real path of a path's last name, which can't be dots.
-fn Model.name_of(self, path: Str) -> Text {
-  if path.ends_with(".") { fail Refused {} }
-  @resolve(path, false)
+fn Model.name_of(self, path: Str, reason_for_dots: Reason) -> Text {
+  real_path = @resolve(path, false)
+  if path.ends_with(".") { fail reason_for_dots }
+  real_path
 }
 
 fn Model.shape_at(self, real_path: Str) -> Shape {
-  @entries.get(real_path)?.shape else fail Refused {}
+  @entries.get(real_path)?.shape else fail Reason.missing
 }
 
 pub fn Model.path_of(self, file: Int) -> Text? {
@@ -72,11 +73,16 @@ pub fn Model.used_space(self) -> Int {
   total
 }
 
+fn Model.check_name_may_change(self, real_path: Str) {
+  if @entries[parent(real_path)].is_read_only or @entries.get(real_path)?.is_read_only == true {
+    fail Reason.read_only
+  }
+}
+
 // Adds an entry at a real path, or with none, takes one away.
 fn Model.set(edit self, real_path: Str, take entry: Entry?) {
-  if @entries[parent(real_path)].is_read_only { fail Refused {} }
-  if @entries.has(real_path) == (entry is not none) { fail Refused {} }
-  if @entries.get(real_path)?.is_read_only == true { fail Refused {} }
+  if @entries.has(real_path) and entry is not none { fail Reason.exists }
+  @check_name_may_change(real_path)
   if entry is some(new) { @entries[real_path] = new } else { @entries.swap_remove(real_path) }
   @touched.add(real_path)
 }
@@ -88,25 +94,56 @@ fn Model.set_bytes(edit self, file: Int, take bytes: List<u8>) {
 
 // The operations below may stop halfway, so they're tried on a copy.
 
+pub fn Model.real_path(self, path: Str, follows_last: Bool = true) -> Text {
+  real_path = @resolve(path, follows_last)
+  _ = @shape_at(real_path)
+  real_path
+}
+
 pub fn Model.read(self, path: Str) -> List<u8> {
-  :file(file) = @shape_at(@resolve(path, true)) else fail Refused {}
+  :file(file) = @shape_at(@real_path(path)) else fail Reason.is_folder
   @files[file]
 }
 
-pub fn Model.make(edit self, path: Str, take shape: Shape) { @set(@name_of(path), Entry { shape }) }
+pub fn Model.read_link(self, path: Str) -> Text {
+  :link(target) = @shape_at(@real_path(path, false)) else fail Reason.not_link
+  target
+}
+
+pub fn Model.list(self, path: Str) -> List<Text> {
+  folder = @real_path(path)
+  if @shape_at(folder) != :folder { fail Reason.not_folder }
+  inside = @entries.keys().filter(other => other != "/" and parent(other) == folder)
+  inside.map(other => "{other.trim_prefix(folder).trim_prefix("/")}").sorted()
+}
+
+pub fn Model.stat(self, path: Str, follows_last: Bool) -> Stat? {
+  entry = @entries[@real_path(path, follows_last) catch :missing { return none }]
+  match entry.shape {
+    :folder => Stat { kind: :folder, size: 0, is_read_only: entry.is_read_only }
+    :file(file) => Stat { kind: :file, size: @files[file].size, is_read_only: entry.is_read_only }
+    :link(_) => Stat { kind: :link, size: 0, is_read_only: entry.is_read_only }
+  }
+}
+
+pub fn Model.make(edit self, path: Str, take shape: Shape) {
+  @set(@name_of(path, :exists), Entry { shape })
+}
 
 pub fn Model.make_folders(edit self, path: Str) {
-  var prefix = "", has_made_one = false
-  for name in path.split('/') {
-    prefix += "/{name}"
-    if name == ".." and has_made_one { fail Refused {} }
+  names = path.split('/').list()
+  for index in 0..names.size {
+    prefix = "/{names[..index + 1].join("/")}"
     if not @entries.has(@resolve(prefix, false)) {
+      if names[index..].has("..") { fail Reason.missing }
       @make(prefix, :folder)
-      has_made_one = true
     }
 
-    if @shape_at(@resolve(prefix, true)) != :folder { fail Refused {} }
+    // If the name leads nowhere by now, it's a dangling link's.
+    _ = @real_path(prefix) catch :missing { fail Reason.exists }
   }
+
+  if @shape_at(@real_path(path)) != :folder { fail Reason.exists }
 }
 
 // Returns the number of the file to write to.
@@ -117,8 +154,8 @@ pub fn Model.writable(edit self, path: Str, may_create: Bool) -> Int {
     @files.push([])
   }
 
-  :file(file) = @shape_at(real_path) else fail Refused {}
-  if @entries[real_path].is_read_only { fail Refused {} }
+  :file(file) = @shape_at(real_path) else fail Reason.is_folder
+  if @entries[real_path].is_read_only { fail Reason.read_only }
   file
 }
 
@@ -127,14 +164,17 @@ pub fn Model.write(edit self, path: Str, bytes: [u8]) {
 }
 
 pub fn Model.remove(edit self, path: Str, wants_folder: Bool) {
-  real_path = @name_of(path)
-  if (@shape_at(real_path) == :folder) != wants_folder { fail Refused {} }
-  if @entries.count((other, _) => is_under(other, real_path)) > 1 { fail Refused {} }
+  real_path = @name_of(path, if wants_folder { :invalid } else { :is_folder })
+  if (@shape_at(real_path) == :folder) != wants_folder {
+    fail if wants_folder { Reason.not_folder } else { Reason.is_folder }
+  }
+
+  if @entries.count((other, _) => is_under(other, real_path)) > 1 { fail Reason.not_empty }
   @set(real_path, none)
 }
 
 pub fn Model.remove_tree(edit self, path: Str) {
-  top = @name_of(path)
+  top = @name_of(path, :invalid)
   _ = @shape_at(top)
   for real_path in @entries.keys().sorted().reversed() {
     if is_under(real_path, top) { @set(real_path, none) }
@@ -142,11 +182,14 @@ pub fn Model.remove_tree(edit self, path: Str) {
 }
 
 pub fn Model.rename(edit self, from: Str, to: Str) {
-  source = @name_of(from)
-  target = @name_of(to)
+  source = @resolve(from, false)
+  target = @resolve(to, false)
+  if from.ends_with(".") or to.ends_with(".") { fail Reason.invalid }
   shape = copy @shape_at(source)
   if source == target { return }
-  if is_under(target, source) { fail Refused {} }
+  if is_under(target, source) { fail Reason.invalid }
+  @check_name_may_change(source)
+  @check_name_may_change(target)
   if @entries.has(target) { @remove(target, shape == :folder) }
   @set(source, none)
   @set(target, Entry { shape })
@@ -157,19 +200,19 @@ pub fn Model.rename(edit self, from: Str, to: Str) {
 }
 
 pub fn Model.open_to_read(edit self, path: Str) {
-  :file(file) = @shape_at(@resolve(path, true)) else fail Refused {}
+  :file(file) = @shape_at(@real_path(path)) else fail Reason.is_folder
   @handles.push(Opened { file, can_write: false })
 }
 
 pub fn Model.open_to_write(edit self, path: Str, may_create: Bool, must_create: Bool = false) {
-  if must_create and @entries.has(@name_of(path)) { fail Refused {} }
+  if must_create and @entries.has(@resolve(path, false)) { fail Reason.exists }
   file = @writable(path, may_create)
   @handles.push(Opened { file, can_write: true })
 }
 
 pub fn Model.file_of(self, handle: Int, to_write: Bool) -> Int {
-  opened = @handles[handle] else fail Refused {}
-  if to_write and not opened.can_write { fail Refused {} }
+  opened = @handles[handle] else fail Reason.closed
+  if to_write and not opened.can_write { fail Reason.not_writable }
   opened.file
 }
 

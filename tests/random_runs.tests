@@ -1,10 +1,15 @@
 // Makes random calls on both a Run and the plain model, and compares all of both after each one.
-import faketree { Change, Error, Fault, Handle, OpenMode, Run, Tree }
+import faketree { Change, Error, Fault, Handle, OpenMode, Reason, Run, Stat, Tree }
 import random
-import ./model { Model, Refused, is_under }
+import ./model { Model, is_under }
 
 type Action =
   | read
+  | read_link
+  | real_path
+  | list
+  | stat
+  | stat_no_follow
   | write
   | make_folder
   | make_folders
@@ -15,6 +20,7 @@ type Action =
   | rename
   | open
   | read_at
+  | size
   | write_at
   | append
   | resize
@@ -54,10 +60,24 @@ fn random_step(edit rng: random.Rng, model: Model) -> Step {
   }
 }
 
-// These two return the bytes that the step read, if it read any.
-fn take_real_step(edit run: Run, edit handles: List<Handle>, step: Step) -> List<u8> fails Error {
+// How a call ended.
+type Answer =
+  | done
+  | bytes(List<u8>)
+  | path(Text)
+  | names(List<Text>)
+  | stat(Stat?)
+  | size(Size)
+  | refused(Reason)
+
+fn take_real_step(edit run: Run, edit handles: List<Handle>, step: Step) -> Answer fails Error {
   match step.action {
-    :read => return run.read(step.path)
+    :read => return :bytes(run.read(step.path))
+    :read_link => return :path(run.read_link(step.path))
+    :real_path => return :path(run.real_path(step.path))
+    :list => return :names(run.list(step.path))
+    :stat => return :stat(run.stat(step.path))
+    :stat_no_follow => return :stat(run.stat_no_follow(step.path))
     :write => run.write(step.path, step.bytes)
     :make_folder => run.make_folder(step.path)
     :make_folders => run.make_folders(step.path)
@@ -67,7 +87,8 @@ fn take_real_step(edit run: Run, edit handles: List<Handle>, step: Step) -> List
     :remove_tree => run.remove_tree(step.path)
     :rename => run.rename(step.path, step.other)
     :open => handles.push(run.open(step.path, step.mode))
-    :read_at => return run.read_at(handles[step.handle], step.number, step.bytes.size)
+    :read_at => return :bytes(run.read_at(handles[step.handle], step.number, step.bytes.size))
+    :size => return :size(run.size(handles[step.handle]))
     :write_at => run.write_at(handles[step.handle], step.number, step.bytes)
     :append => run.append(handles[step.handle], step.bytes)
     :resize => run.resize(handles[step.handle], step.number)
@@ -75,12 +96,17 @@ fn take_real_step(edit run: Run, edit handles: List<Handle>, step: Step) -> List
     :script => run.script(Fault {})
   }
 
-  []
+  :done
 }
 
-fn take_model_step(edit model: Model, step: Step, quota: Int) -> List<u8> fails Refused {
+fn take_model_step(edit model: Model, step: Step, quota: Int) -> Answer fails Reason {
   match step.action {
-    :read => return model.read(step.path)
+    :read => return :bytes(model.read(step.path))
+    :read_link => return :path(model.read_link(step.path))
+    :real_path => return :path(model.real_path(step.path))
+    :list => return :names(model.list(step.path))
+    :stat => return :stat(model.stat(step.path, true))
+    :stat_no_follow => return :stat(model.stat(step.path, false))
     :write => model.write(step.path, step.bytes)
     :make_folder => model.make(step.path, :folder)
     :make_folders => model.make_folders(step.path)
@@ -101,10 +127,10 @@ fn take_model_step(edit model: Model, step: Step, quota: Int) -> List<u8> fails 
     }
     :read_at => {
       bytes = model.files[model.file_of(step.handle, false)]
-      return copy bytes[
-        min(step.number, bytes.size)..min(step.number + step.bytes.size, bytes.size)
-      ]
+      end = min(step.number + step.bytes.size, bytes.size)
+      return :bytes(copy bytes[min(step.number, end)..end])
     }
+    :size => return :size(model.files[model.file_of(step.handle, false)].size)
     :write_at => model.write_at(step.handle, step.number, step.bytes)
     :append =>
       model.write_at(step.handle, model.files[model.file_of(step.handle, true)].size, step.bytes)
@@ -116,8 +142,8 @@ fn take_model_step(edit model: Model, step: Step, quota: Int) -> List<u8> fails 
     :script => {}
   }
 
-  if model.used_space() > quota { fail Refused {} }
-  []
+  if model.used_space() > quota { fail :full }
+  :done
 }
 
 // A picture of a tree has a description for each path.
@@ -187,7 +213,7 @@ fn expect_agreement(run: Run, model: Model, start: Picture, permitted: Str) {
 }
 
 fn is_by_handle(action: Action) -> Bool {
-  action is :read_at | :write_at | :append | :resize | :close
+  action is :read_at | :size | :write_at | :append | :resize | :close
 }
 
 // Returns a run and its model, after some steps and with a few entries made read-only.
@@ -195,7 +221,7 @@ fn random_start(edit rng: random.Rng, permitted: Str) -> (Run, Model, Text) {
   var builder = Tree.new().start(permitted: [], quota: 99)
   var model = Model {}
   var handles = List<Handle>()
-  for _ in 0..40 {
+  for _ in 0..60 {
     step = random_step(edit rng, model)
     if step.action is not :write | :make_folders | :make_link { continue }
     _ = take_real_step(edit builder, edit handles, step) catch _ { continue }
@@ -219,21 +245,21 @@ test "a run agrees with the plain model after every call" (seed: Int) {
   var (run, model, permitted) = random_start(edit rng, "/a")
   quota = model.used_space() + run.free_space()
   start = picture_of(model)
-  for _ in 0..200 {
+  for _ in 0..300 {
     step = random_step(edit rng, model)
     if is_by_handle(step.action) and handles.is_empty() { continue }
 
     var changed = copy model
-    var expected: List<u8>? = some(take_model_step(edit changed, step, quota)) catch _ { none }
+    var expected = take_model_step(edit changed, step, quota) catch reason { :refused(reason) }
     if step.action == :script {
       faults += 1
-    } else if faults > 0 and expected is not none and step.action != :close {
+    } else if faults > 0 and expected is not :refused(_) and step.action != :close {
       faults -= 1
-      expected = none
+      expected = :refused(:device_error)
     }
 
-    if expected is not none { model = changed }
-    actual: List<u8>? = some(take_real_step(edit run, edit handles, step)) catch _ { none }
+    if expected is not :refused(_) { model = changed }
+    actual = take_real_step(edit run, edit handles, step) catch error { :refused(error.reason) }
     expect (step, actual) == (step, expected)
     expect run.report().unused_faults.size == faults
     expect_agreement(run, model, start, permitted)
