@@ -4,7 +4,7 @@ import faketree { Reason, Stat }
 
 pub type Shape = folder | file(Int) | link(Text)
 pub data Entry { shape: Shape, is_read_only: Bool = false }
-pub data Opened { file: Int, can_write: Bool }
+pub data Opened { file: Int, can_write: Bool, path: Text, links: Set<Text> }
 
 pub data Model {
   entries: Map<Text, Entry> = Map.of_pairs([("/", Entry { shape: :folder })]),
@@ -12,9 +12,13 @@ pub data Model {
   files: List<List<u8>> = [],
   // Every handle that there has ever been, or none once it's closed.
   handles: List<Opened?> = [],
-  // Each path that has been changed.
-  touched: Set<Text> = Set(),
+  trail: Trail = Trail {},
+  // Whether a path may go down through a name that's missing.
+  imagines_folders: Bool = false,
 }
+
+// The real paths of the links that the latest call went through, and of what it changed.
+pub data Trail { links: Set<Text> = Set(), touched: Set<Text> = Set() }
 
 pub fn is_under(path: Str, top: Str) -> Bool { top == "/" or "{path}/".starts_with("{top}/") }
 
@@ -24,13 +28,20 @@ fn parent(path: Str) -> Text {
 }
 
 // Returns the real path that a path leads to. Only its last name may be missing.
-pub fn Model.resolve(self, path: Str, follows_last: Bool, from: Str = "/", depth: Int = 0) -> Text {
+fn Model.resolve(
+  edit self,
+  path: Str,
+  follows_last: Bool,
+  from: Str = "/",
+  depth: Int = 0,
+) -> Text {
   // Links can only nest deeper than there are entries by going round.
   if depth > @entries.size { fail Reason.link_loop }
   var at: Text = if path.starts_with("/") { "/" } else { from }
   names = path.split('/').filter(name => not name.is_empty())
   for index, name in names {
-    if @shape_at(at) != :folder { fail Reason.not_folder }
+    is_imagined = @imagines_folders and not @entries.has(at) and name != ".."
+    if not is_imagined and @shape_at(at) != :folder { fail Reason.not_folder }
     folder = copy at
     at = if name == "." {
       at
@@ -41,6 +52,7 @@ pub fn Model.resolve(self, path: Str, follows_last: Bool, from: Str = "/", depth
     }
 
     if @entries.get(at)?.shape is some(:link(target)) and (follows_last or index < names.size - 1) {
+      @trail.links.add(at)
       at = @resolve(target, true, folder, depth + 1)
     }
   }
@@ -48,8 +60,14 @@ pub fn Model.resolve(self, path: Str, follows_last: Bool, from: Str = "/", depth
   at
 }
 
+// Like `resolve`, but any number of names at the end may be missing, if none of them is "..".
+pub fn Model.destination(self, path: Str, follows_last: Bool) -> Text {
+  var lenient = Model { ..self, imagines_folders: true }
+  lenient.resolve(path, follows_last)
+}
+
 // Returns the real path of a path's last name, which can't be dots.
-fn Model.name_of(self, path: Str, reason_for_dots: Reason) -> Text {
+fn Model.name_of(edit self, path: Str, reason_for_dots: Reason) -> Text {
   real_path = @resolve(path, false)
   if path.ends_with(".") { fail reason_for_dots }
   real_path
@@ -84,40 +102,40 @@ fn Model.set(edit self, real_path: Str, take entry: Entry?) {
   if @entries.has(real_path) and entry is not none { fail Reason.exists }
   @check_name_may_change(real_path)
   if entry is some(new) { @entries[real_path] = new } else { @entries.swap_remove(real_path) }
-  @touched.add(real_path)
+  @trail.touched.add(real_path)
 }
 
 fn Model.set_bytes(edit self, file: Int, take bytes: List<u8>) {
   @files[file] = bytes
-  if @path_of(file) is some(real_path) { @touched.add(real_path) }
+  if @path_of(file) is some(real_path) { @trail.touched.add(real_path) }
 }
 
 // The operations below may stop halfway, so they're tried on a copy.
 
-pub fn Model.real_path(self, path: Str, follows_last: Bool = true) -> Text {
+pub fn Model.real_path(edit self, path: Str, follows_last: Bool = true) -> Text {
   real_path = @resolve(path, follows_last)
   _ = @shape_at(real_path)
   real_path
 }
 
-pub fn Model.read(self, path: Str) -> List<u8> {
+pub fn Model.read(edit self, path: Str) -> List<u8> {
   :file(file) = @shape_at(@real_path(path)) else fail Reason.is_folder
   @files[file]
 }
 
-pub fn Model.read_link(self, path: Str) -> Text {
+pub fn Model.read_link(edit self, path: Str) -> Text {
   :link(target) = @shape_at(@real_path(path, false)) else fail Reason.not_link
   target
 }
 
-pub fn Model.list(self, path: Str) -> List<Text> {
+pub fn Model.list(edit self, path: Str) -> List<Text> {
   folder = @real_path(path)
   if @shape_at(folder) != :folder { fail Reason.not_folder }
   inside = @entries.keys().filter(other => other != "/" and parent(other) == folder)
   inside.map(other => "{other.trim_prefix(folder).trim_prefix("/")}").sorted()
 }
 
-pub fn Model.stat(self, path: Str, follows_last: Bool) -> Stat? {
+pub fn Model.stat(edit self, path: Str, follows_last: Bool) -> Stat? {
   entry = @entries[@real_path(path, follows_last) catch :missing { return none }]
   match entry.shape {
     :folder => Stat { kind: :folder, size: 0, is_read_only: entry.is_read_only }
@@ -201,18 +219,19 @@ pub fn Model.rename(edit self, from: Str, to: Str) {
 
 pub fn Model.open_to_read(edit self, path: Str) {
   :file(file) = @shape_at(@real_path(path)) else fail Reason.is_folder
-  @handles.push(Opened { file, can_write: false })
+  @handles.push(Opened { file, can_write: false, path, links: @trail.links })
 }
 
 pub fn Model.open_to_write(edit self, path: Str, may_create: Bool, must_create: Bool = false) {
   if must_create and @entries.has(@resolve(path, false)) { fail Reason.exists }
   file = @writable(path, may_create)
-  @handles.push(Opened { file, can_write: true })
+  @handles.push(Opened { file, can_write: true, path, links: @trail.links })
 }
 
-pub fn Model.file_of(self, handle: Int, to_write: Bool) -> Int {
+pub fn Model.file_of(edit self, handle: Int, to_write: Bool) -> Int {
   opened = @handles[handle] else fail Reason.closed
   if to_write and not opened.can_write { fail Reason.not_writable }
+  @trail.links = opened.links
   opened.file
 }
 

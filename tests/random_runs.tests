@@ -1,7 +1,10 @@
 // Makes random calls on both a Run and the plain model, and compares all of both after each one.
-import faketree { Change, Error, Fault, Handle, OpenMode, Reason, Run, Stat, Tree }
+import faketree {
+  Change, Error, Escape, Fault, Handle, OpenHandle, OpenMode, Operation, Reason, Report, Run, Stat,
+  Tree,
+}
 import random
-import ./model { Model, is_under }
+import ./model { Model, Trail, is_under }
 
 type Action =
   | read
@@ -68,7 +71,7 @@ type Answer =
   | names(List<Text>)
   | stat(Stat?)
   | size(Size)
-  | refused(Reason)
+  | refused(Error)
 
 fn take_real_step(edit run: Run, edit handles: List<Handle>, step: Step) -> Answer fails Error {
   match step.action {
@@ -93,7 +96,7 @@ fn take_real_step(edit run: Run, edit handles: List<Handle>, step: Step) -> Answ
     :append => run.append(handles[step.handle], step.bytes)
     :resize => run.resize(handles[step.handle], step.number)
     :close => run.close(handles[step.handle])
-    :script => run.script(Fault {})
+    :script => {}
   }
 
   :done
@@ -194,30 +197,66 @@ fn differences(before: Picture, after: Picture) -> List<Change> {
   changes
 }
 
-fn expect_agreement(run: Run, model: Model, start: Picture, permitted: Str) {
-  var picture = Picture()
-  add_picture(run.tree, "/", edit picture)
-  expect picture == picture_of(model)
-  expect run.tree.used_space() == model.used_space()
+// What a run's report is made from.
+data Ledger { start: Picture, permitted: List<Text>, escapes: Set<Escape> = Set() }
 
-  report = run.report()
-  escaped = Set.of(report.escapes.map(escape => escape.real_path))
-  outside = report.changes.filter(change => not is_under(change.path(), permitted))
-  expect report.changes == differences(start, picture) and report.forbidden_changes == outside
-  expect escaped == Set.of(model.touched.keys().filter(path => not is_under(path, permitted)))
-  expect report.open_handles.map(handle => handle.real_path)
-    == model.handles.filter_map(handle => handle).map(handle => model.path_of(handle.file))
+fn Ledger.forbids(self, path: Str) -> Bool { @permitted.all(top => not is_under(path, top)) }
+
+fn Ledger.add_escapes(edit self, operation: Operation, path: Str, trail: Trail) {
+  for real_path in trail.touched {
+    if @forbids(real_path) {
+      @escapes.add(Escape { operation, path, real_path, links: trail.links.keys() })
+    }
+  }
+}
+
+fn expect_same_tree(tree: Tree, model: Model) {
+  var picture = Picture()
+  add_picture(tree, "/", edit picture)
+  expect picture == picture_of(model)
+  expect tree.used_space() == model.used_space()
+}
+
+fn expect_right_report(report: Report, model: Model, ledger: Ledger) {
+  outside = report.changes.filter(change => ledger.forbids(change.path()))
+  expect report.changes == differences(ledger.start, picture_of(model))
+  expect report.forbidden_changes == outside
+  expect Set.of(report.escapes) == ledger.escapes and report.escapes.size == ledger.escapes.size
+
+  open = model.handles.filter_map(handle => handle).map(handle => {
+    real_path = model.path_of(handle.file)
+    OpenHandle { path: handle.path, real_path, can_write: handle.can_write }
+  })
+
+  expect report.open_handles == open
+  expect report.is_clean() == (ledger.escapes.is_empty() and open.is_empty())
 
   // Whatever the model thinks was touched, nothing outside changes without an escape to explain it.
-  expect outside.all(change => escaped.any(top => is_under(change.path(), top)))
+  for change in outside {
+    expect report.escapes.any(escape => is_under(change.path(), escape.real_path))
+  }
 }
 
 fn is_by_handle(action: Action) -> Bool {
   action is :read_at | :size | :write_at | :append | :resize | :close
 }
 
-// Returns a run and its model, after some steps and with a few entries made read-only.
-fn random_start(edit rng: random.Rng, permitted: Str) -> (Run, Model, Text) {
+fn Step.operation(self) -> Operation {
+  if @action == :stat_no_follow { return :stat }
+  Operation.from_name(@action.name) else panic("each other call is named for its method")
+}
+
+// Returns the path that a step's error or escape should have.
+fn Step.given_path(self, model: Model) -> Text {
+  if is_by_handle(@action) {
+    return model.handles[@handle]?.path else "handle {@handle + 1}"
+  }
+
+  if @action == :make_link { @other } else { @path }
+}
+
+// Returns a tree and its model, after some steps and with a few entries made read-only.
+fn random_tree(edit rng: random.Rng) -> (Tree, Model) {
   var builder = Tree.new().start(permitted: [], quota: 99)
   var model = Model {}
   var handles = List<Handle>()
@@ -234,34 +273,63 @@ fn random_start(edit rng: random.Rng, permitted: Str) -> (Run, Model, Text) {
     if entry.is_read_only { tree.make_read_only(path) }
   }
 
-  model.touched.clear()
-  real_path = model.resolve(permitted, true) catch _ { "/" }
-  spelling = if real_path == "/" { "/" } else { permitted }
-  (tree.start(permitted: [spelling], quota: model.used_space() + rng.below(20)), model, real_path)
+  (tree, model)
+}
+
+// Returns up to three paths to permit, each as it's spelled and as the real path that it leads to.
+fn random_permitted(edit rng: random.Rng, edit model: Model) -> List<(Text, Text)> {
+  var permitted = List<(Text, Text)>()
+  for _ in 0..rng.below(4) {
+    path = random_path(edit rng)
+    real_path = model.destination(path, true) catch _ { continue }
+    permitted.push((path, real_path))
+  }
+
+  permitted
 }
 
 test "a run agrees with the plain model after every call" (seed: Int) {
   var rng = random.new(seed), handles = List<Handle>(), faults = 0
-  var (run, model, permitted) = random_start(edit rng, "/a")
-  quota = model.used_space() + run.free_space()
-  start = picture_of(model)
+  var (tree, model) = random_tree(edit rng)
+  permitted = random_permitted(edit rng, edit model)
+  quota = model.used_space() + rng.below(20)
+  var run = tree.start(permitted.map(paths => paths.0[..]), quota)
+  var ledger = Ledger { start: picture_of(model), permitted: permitted.map(paths => paths.1) }
   for _ in 0..300 {
     step = random_step(edit rng, model)
     if is_by_handle(step.action) and handles.is_empty() { continue }
-
-    var changed = copy model
-    var expected = take_model_step(edit changed, step, quota) catch reason { :refused(reason) }
     if step.action == :script {
+      run.script(Fault {})
       faults += 1
-    } else if faults > 0 and expected is not :refused(_) and step.action != :close {
-      faults -= 1
-      expected = :refused(:device_error)
+      continue
     }
 
-    if expected is not :refused(_) { model = changed }
-    actual = take_real_step(edit run, edit handles, step) catch error { :refused(error.reason) }
+    operation = step.operation()
+    path = step.given_path(model)
+    var changed = Model { ..model, trail: Trail {} }
+    var expected = take_model_step(edit changed, step, quota) catch reason {
+      :refused(Error { operation, path, reason })
+    }
+
+    if faults > 0 and expected is not :refused(_) and step.action != :close {
+      faults -= 1
+      expected = :refused(Error { operation, path, reason: :device_error })
+    }
+
+    if expected is not :refused(_) {
+      model = changed
+      ledger.add_escapes(operation, path, model.trail)
+    }
+
+    earlier = run.report().escapes
+    actual = take_real_step(edit run, edit handles, step) catch error { :refused(error) }
     expect (step, actual) == (step, expected)
-    expect run.report().unused_faults.size == faults
-    expect_agreement(run, model, start, permitted)
+    expect_same_tree(run.tree, model)
+    expect run.free_space() == quota - model.used_space()
+
+    report = run.report()
+    expect_right_report(report, model, ledger)
+    expect report.escapes.first_items(earlier.size) == earlier
+    expect report.unused_faults.size == faults
   }
 }
