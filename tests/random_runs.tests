@@ -5,6 +5,7 @@ import faketree {
 }
 import random
 import ./model { Model, Trail, is_under }
+import ./model_faults { Script }
 
 type Action =
   | read
@@ -60,6 +61,19 @@ fn random_step(edit rng: random.Rng, model: Model) -> Step {
     number: rng.below(9),
     mode: OpenMode.all[rng.below(OpenMode.all.size)],
     handle: max(model.handles.size - 1 - rng.below(3), 0),
+  }
+}
+
+// A fault that never runs out lists its operations, so that most calls can still succeed.
+fn random_fault(edit rng: random.Rng, path: Str) -> Fault {
+  operations = Operation.all.filter(_ => rng.below(6) == 0)
+  is_endless = rng.below(10) == 0
+  Fault {
+    reason: Reason.all[rng.below(Reason.all.size)],
+    operations: if is_endless or rng.below(2) == 0 { operations } else { [] },
+    path: if rng.below(4) == 0 { none } else { path },
+    after: rng.below(4),
+    times: if is_endless { none } else { rng.below(3) },
   }
 }
 
@@ -255,6 +269,18 @@ fn Step.given_path(self, model: Model) -> Text {
   if @action == :make_link { @other } else { @path }
 }
 
+// Returns the real paths where a step lands, given the model before it and what it would change.
+fn Step.reached(self, model: Model, trail: Trail) -> List<Text> {
+  if not trail.touched.is_empty() { return trail.touched.keys() }
+  if is_by_handle(@action) {
+    opened = model.handles[@handle] else panic("the step would succeed")
+    return [model.path_of(opened.file) else return []]
+  }
+
+  follows_last = @action is not :read_link | :stat_no_follow | :rename
+  [model.destination(@path, follows_last) catch _ { return [] }]
+}
+
 // Returns a tree and its model, after some steps and with a few entries made read-only.
 fn random_tree(edit rng: random.Rng) -> (Tree, Model) {
   var builder = Tree.new().start(permitted: [], quota: 99)
@@ -289,7 +315,7 @@ fn random_permitted(edit rng: random.Rng, edit model: Model) -> List<(Text, Text
 }
 
 test "a run agrees with the plain model after every call" (seed: Int) {
-  var rng = random.new(seed), handles = List<Handle>(), faults = 0
+  var rng = random.new(seed), handles = List<Handle>(), script = Script.new()
   var (tree, model) = random_tree(edit rng)
   permitted = random_permitted(edit rng, edit model)
   quota = model.used_space() + rng.below(20)
@@ -299,8 +325,9 @@ test "a run agrees with the plain model after every call" (seed: Int) {
     step = random_step(edit rng, model)
     if is_by_handle(step.action) and handles.is_empty() { continue }
     if step.action == :script {
-      run.script(Fault {})
-      faults += 1
+      fault = random_fault(edit rng, step.path)
+      run.script(fault)
+      script.add(fault)
       continue
     }
 
@@ -311,14 +338,13 @@ test "a run agrees with the plain model after every call" (seed: Int) {
       :refused(Error { operation, path, reason })
     }
 
-    if faults > 0 and expected is not :refused(_) and step.action != :close {
-      faults -= 1
-      expected = :refused(Error { operation, path, reason: :device_error })
-    }
-
     if expected is not :refused(_) {
-      model = changed
-      ledger.add_escapes(operation, path, model.trail)
+      if script.strike(model, operation, step.reached(model, changed.trail)) is some(reason) {
+        expected = :refused(Error { operation, path, reason })
+      } else {
+        model = changed
+        ledger.add_escapes(operation, path, model.trail)
+      }
     }
 
     earlier = run.report().escapes
@@ -330,6 +356,6 @@ test "a run agrees with the plain model after every call" (seed: Int) {
     report = run.report()
     expect_right_report(report, model, ledger)
     expect report.escapes.first_items(earlier.size) == earlier
-    expect report.unused_faults.size == faults
+    expect report.unused_faults == script.unused()
   }
 }

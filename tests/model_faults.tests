@@ -1,0 +1,47 @@
+// A plain model of scripted errors, in which each fault counts down.
+import faketree { Fault, Operation, Reason }
+import ./model { Model, is_under }
+
+data Countdown { fault: Fault, to_pass: Int, to_strike: Int, has_struck: Bool = false }
+
+pub type Script { countdowns: List<Countdown> }
+
+pub fn Script.new() -> Script { Script { countdowns: [] } }
+
+pub fn Script.add(edit self, fault: Fault) {
+  to_strike = fault.times else Int.max_value()
+  @countdowns.push(Countdown { fault, to_pass: fault.after, to_strike })
+}
+
+pub fn Script.unused(self) -> List<Fault> {
+  @countdowns.filter(countdown => not countdown.has_struck).map(countdown => countdown.fault)
+}
+
+// Takes a call that would otherwise succeed, and returns the reason if it's struck.
+pub fn Script.strike(edit self, model: Model, operation: Operation, reached: [Text]) -> Reason? {
+  for edit countdown in @countdowns {
+    if countdown.to_pass > 0 or countdown.to_strike == 0 { continue }
+    if not is_for(countdown.fault, model, operation, reached) { continue }
+    countdown.to_strike -= 1
+    countdown.has_struck = true
+    return countdown.fault.reason
+  }
+
+  for edit countdown in @countdowns {
+    if is_for(countdown.fault, model, operation, reached) { countdown.to_pass -= 1 }
+  }
+
+  none
+}
+
+fn is_for(fault: Fault, model: Model, operation: Operation, reached: [Text]) -> Bool {
+  is_implied = fault.operations.is_empty() and operation != :close
+  if not is_implied and not fault.operations.has(operation) { return false }
+  path = fault.path else return true
+  for follows_last in [false, true] {
+    top = model.destination(path, follows_last) catch _ { continue }
+    if reached.any(real_path => is_under(real_path, top)) { return true }
+  }
+
+  false
+}
