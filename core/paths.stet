@@ -21,6 +21,9 @@ pub fn without_end_slashes(path: Str) -> Str {
   rest
 }
 
+// The text of the real path that has these names.
+pub spec fn spelled(steps: [Text]) -> [u8] { ['/'] + steps.join("/") }
+
 pub fn join(folder: Str, name: Str) -> Text {
   if folder == "/" { "/{name}" } else { "{folder}/{name}" }
 }

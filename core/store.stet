@@ -3,7 +3,7 @@
 // A change is described as an Effect. `refusal` says whether it may happen, and `apply` can't fail,
 // so no change is ever half made.
 
-part ranks
+part addresses, ranks
 
 import ./reasons { Reason }
 
