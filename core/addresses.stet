@@ -33,3 +33,15 @@ pub proof fn up_undoes_down(store: Store, names: [Text], id: NodeId) {
   claim (id == root) == names.is_empty()
   claim if store.nodes[id].place is some(place) { store.leads_to(names, place) } else { id == root }
 }
+
+// So no two entries have paths that are spelled alike.
+pub proof fn has_only_names(store: Store, names: [Text]) {
+  require store.entry(names) is not none
+
+  claim every name in names { paths.is_name(name) }
+
+  if names.size > 0 {
+    has_only_names(store, names[..names.size - 1])
+    prove paths.is_name(names[names.size - 1])
+  }
+}

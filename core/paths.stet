@@ -21,8 +21,21 @@ pub fn without_end_slashes(path: Str) -> Str {
   rest
 }
 
+// Whether an entry may have this name. With any other, its real path would lead somewhere else.
+pub fn is_name(text: Str) -> Bool {
+  not text.is_empty() and not text.has('/') and text != "." and text != ".."
+}
+
 // The text of the real path that has these names.
 pub spec fn spelled(steps: [Text]) -> [u8] { ['/'] + steps.join("/") }
+
+// So a claim about a list of names is also one about a path as text.
+pub proof fn spelling_is_unique(a: [Text], b: [Text]) {
+  require every name in a { is_name(name) }
+  require every name in b { is_name(name) }
+
+  claim if spelled(a) == spelled(b) { a == b }
+}
 
 pub fn join(folder: Str, name: Str) -> Text {
   if folder == "/" { "/{name}" } else { "{folder}/{name}" }
@@ -34,6 +47,14 @@ pub fn is_within(path: Str, folder: Str) -> Bool {
   claim result == (folder == "/" or (path.bytes + ['/']).starts_with(folder.bytes + ['/']))
 
   folder == "/" or path == folder or (path.starts_with(folder) and path.get(folder.size) == '/')
+}
+
+test is_name {
+  "..." => true
+  ""    => false
+  "a/b" => false
+  "."   => false
+  ".."  => false
 }
 
 test names {

@@ -5,6 +5,7 @@
 
 part addresses, ranks
 
+import ./paths
 import ./reasons { Reason }
 
 pub type NodeId = distinct Int
@@ -17,7 +18,7 @@ pub const root = NodeId(0)
 const no_quota = 1 << 56
 
 // A name in a folder, which needn't be in use.
-pub data Place { folder: NodeId, name: Text }
+pub data Place { folder: NodeId, name: Text } where paths.is_name(name)
 
 pub type Content = folder | file(List<u8>) | link(Text)
 
