@@ -29,6 +29,12 @@ pub fn Report.is_clean(self) -> Bool {
 
 // Reports on the run so far. It can go on afterward.
 pub fn Run.report(self) -> Report {
+  // The changes are just the real paths that differ from the start, each with the way that it does.
+  claim changes.are_real(result.changes, @tree_at_start.store, @tree.store)
+  claim changes.are_complete(result.changes, @tree_at_start.store, @tree.store)
+  claim result.forbidden_changes
+    == result.changes.filter(change => not @judge.permits(change.path()))
+
   claim result.escapes == @judge.escapes.keys()
   claim result.open_handles.size == @tree.store.handles.size
 

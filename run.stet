@@ -17,6 +17,7 @@ pub unique type Run {
   }
   // An escape is never forgotten, and a run can't widen its own permission.
   claim every method { @judge.extends(old @judge) }
+  claim every method { identical(@tree_at_start, old @tree_at_start) }
 
 // Starts a run, which is permitted to change what's at or below the given paths. Those needn't
 // exist yet. Their links are resolved now, so the run gains nothing by changing one. A change
@@ -25,6 +26,8 @@ pub unique type Run {
 // The quota is the most bytes that all the files may hold, including those that are already there,
 // so this fails with `:full` if those are over it.
 pub fn Tree.start(self, permitted: [Str], quota: Size) -> Run fails Error {
+  claim if succeeds { identical(result.tree_at_start, result.tree) }
+
   var tree = copy self
 
   // If this tree comes from an earlier run, the handles that it left open end with that run.

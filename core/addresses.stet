@@ -10,6 +10,19 @@ pub spec fn Store.leads_to(self, names: [Text], place: Place) -> Bool {
   ends_at(@nodes, names, place)
 }
 
+// Whether two trees differ at a real path: only one has an entry there, or the two entries differ.
+pub spec fn differ_at(before: Store, after: Store, names: [Text]) -> Bool {
+  match (before.entry(names), after.entry(names)) {
+    (none, none) => false
+    (some(was), some(now)) => not look_alike(before.nodes.get(was), after.nodes.get(now))
+    else => true
+  }
+}
+
+spec fn look_alike(a: Node?, b: Node?) -> Bool {
+  a?.content == b?.content and a?.is_read_only == b?.is_read_only
+}
+
 spec fn entry_by(nodes: Map<NodeId, Node>, names: [Text]) -> NodeId? {
   name = names.last() else return root
   child_of(nodes, try entry_by(nodes, names[..names.size - 1]), name)
@@ -38,10 +51,22 @@ pub proof fn up_undoes_down(store: Store, names: [Text], id: NodeId) {
 pub proof fn has_only_names(store: Store, names: [Text]) {
   require store.entry(names) is not none
 
-  claim every name in names { paths.is_name(name) }
+  claim every name in names { paths.is_one_step(name) }
 
   if names.size > 0 {
     has_only_names(store, names[..names.size - 1])
-    prove paths.is_name(names[names.size - 1])
+    if store.entry(names) is some(id) {
+      up_undoes_down(store, names, id)
+      prove store.nodes[id].place is some(place) and paths.is_one_step(place.name)
+    }
   }
+}
+
+// Nothing is below a name that's missing.
+pub proof fn has_folders_above(store: Store, names: [Text], depth: Int) {
+  require 0 <= depth <= names.size
+
+  claim if store.entry(names) is not none { store.entry(names[..depth]) is not none }
+
+  if depth < names.size { has_folders_above(store, names[..names.size - 1], depth) }
 }

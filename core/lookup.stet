@@ -1,6 +1,6 @@
 // Works out where a path leads, one name at a time, as a Unix kernel does. So ".." after a link is
 // the folder above the link's target, and not the folder that holds the link.
-import ./paths { spelled }
+import ./paths { Address, spelled }
 import ./reasons { Reason }
 import ./store { NodeId, Place, Store, root }
 
@@ -122,8 +122,10 @@ pub fn slot(store: Store, path: Str) -> Slot? fails Reason {
 // Returns an entry's real path, which is the absolute one that has no links or dots on the way. A
 // deleted file has none.
 pub fn real_path(store: Store, id: NodeId) -> Text? {
-  claim every names: List<Text> {
-    if store.entry(names) == id { result is some(path) and path.bytes == spelled(names) }
+  claim every address: Address {
+    if store.entry(address.names) == id {
+      result is some(path) and path.bytes == spelled(address.names)
+    }
   }
 
   if id == root { "/" } else { path_to(store, try store.node(id).place) }
@@ -131,17 +133,17 @@ pub fn real_path(store: Store, id: NodeId) -> Text? {
 
 // Returns the real path of a name, whether or not it's in use.
 pub fn path_to(store: Store, place: Place) -> Text {
-  claim every whole: List<Text> {
-    if store.leads_to(whole, place) { result.bytes == spelled(whole) }
+  claim every address: Address {
+    if store.leads_to(address.names, place) { result.bytes == spelled(address.names) }
   }
 
   var names: List<Str> = [place.name], at = place.folder
   while store.node(at).place is some(above) {
-    invariant every whole: List<Text> {
-      if store.leads_to(whole, place) {
-        names.size <= whole.size
-          and store.entry(whole[..whole.size - names.size]) == at
-          and every i in 0..names.size { names[i] == whole[whole.size - 1 - i] }
+    invariant every address: Address {
+      if store.leads_to(address.names, place) {
+        names.size <= address.names.size
+          and store.entry(address.names[..address.names.size - names.size]) == at
+          and every i in 0..names.size { names[i] == address.names[address.names.size - 1 - i] }
       }
     }
 

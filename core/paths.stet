@@ -23,16 +23,23 @@ pub fn without_end_slashes(path: Str) -> Str {
 
 // Whether an entry may have this name. With any other, its real path would lead somewhere else.
 pub fn is_name(text: Str) -> Bool {
+  claim if result { is_one_step(text) }
+
   not text.is_empty() and not text.has('/') and text != "." and text != ".."
 }
+
+pub spec fn is_one_step(text: [u8]) -> Bool { text.size > 0 and not text.has('/') }
+
+// A real path of any depth, as the names that lead down to it from the root.
+pub spec data Address { names: List<Text> }
 
 // The text of the real path that has these names.
 pub spec fn spelled(steps: [Text]) -> [u8] { ['/'] + steps.join("/") }
 
 // So a claim about a list of names is also one about a path as text.
 pub proof fn spelling_is_unique(a: [Text], b: [Text]) {
-  require every name in a { is_name(name) }
-  require every name in b { is_name(name) }
+  require every name in a { is_one_step(name) }
+  require every name in b { is_one_step(name) }
 
   claim if spelled(a) == spelled(b) { a == b }
 }
