@@ -7,7 +7,7 @@ part tree, run, handles, judge, faults, report
 
 import ./core/changes
 import ./core/lookup { LastLink }
-import ./core/paths
+import ./core/paths { Address, spelled }
 import ./core/plans { Plan }
 import ./core/reasons
 import ./core/store { Content, NodeId, Opening, Store }

@@ -3,6 +3,25 @@
 part of faketree
 
 pub fn Run.open(edit self, path: Str, mode: OpenMode = :read) -> Handle fails Error {
+  spec before = old @tree.store.handles
+
+  claim if succeeds {
+    @tree.store.handles.get(result) is some(opening)
+      and opening.path == path
+      and opening.can_write == (mode != :read)
+  }
+
+  // The handle is newer than all the others, and those stay as they were.
+  claim if succeeds {
+    every other, _ in before { Int(other) < Int(result) }
+  }
+
+  claim if succeeds {
+    every other: Handle {
+      other == result or @tree.store.handles.get(other) == before.get(other)
+    }
+  }
+
   call = Call { operation: :open, path }
   (plan, place) = plans.open(@tree.store, path, mode) catch reason { fail call.error(reason) }
   @perform(call, plan)
@@ -45,6 +64,11 @@ pub fn Run.resize(edit self, handle: Handle, size: Size) fails Error {
 // Closing a deleted file's last handle frees its space. If a scripted fault strikes, the handle
 // stays open, since a refused operation changes nothing.
 pub fn Run.close(edit self, handle: Handle) fails Error {
+  claim if succeeds { not @tree.store.handles.has(handle) }
+  claim every other: Handle {
+    other == handle or @tree.store.handles.get(other) == (old @tree.store.handles).get(other)
+  }
+
   _ = @use_handle(:close, handle)
   @tree.store.close(handle)
 }

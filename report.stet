@@ -7,6 +7,17 @@ pub type Change = changes.Change
 // has been deleted.
 pub data OpenHandle { path: Text, real_path: Text?, can_write: Bool }
 
+spec fn OpenHandle.describes(self, current: Store, opening: Opening) -> Bool {
+  @path == opening.path
+    and @can_write == opening.can_write
+    and (@real_path is none) == current.is_deleted(opening.file)
+    and every address: Address {
+      if current.entry(address.names) == opening.file {
+        @real_path is some(path) and path.bytes == spelled(address.names)
+      }
+    }
+}
+
 pub data Report {
   // The net changes since the start, in the order of their paths. What was undone isn't here, and
   // a rename shows as entries that were removed and added.
@@ -36,7 +47,12 @@ pub fn Run.report(self) -> Report {
     == result.changes.filter(change => not @judge.permits(change.path()))
 
   claim result.escapes == @judge.escapes.keys()
+
+  // Each open handle is listed once. Their numbers rise, so that's the order they were opened in.
   claim result.open_handles.size == @tree.store.handles.size
+  claim every index, handle in @tree.store.handles.keys().sorted() {
+    result.open_handles[index].describes(@tree.store, @tree.store.handles[handle])
+  }
 
   net = changes.between(@tree_at_start.store, @tree.store)
   Report {

@@ -18,6 +18,10 @@ pub unique type Run {
   // An escape is never forgotten, and a run can't widen its own permission.
   claim every method { @judge.extends(old @judge) }
   claim every method { identical(@tree_at_start, old @tree_at_start) }
+  // A handle is open from its `open` to its `close`, whatever else is called.
+  claim every method except [open, close] {
+    identical(@tree.store.handles, old @tree.store.handles)
+  }
 
 // Starts a run, which is permitted to change what's at or below the given paths. Those needn't
 // exist yet. Their links are resolved now, so the run gains nothing by changing one. A change
@@ -27,11 +31,17 @@ pub unique type Run {
 // so this fails with `:full` if those are over it.
 pub fn Tree.start(self, permitted: [Str], quota: Size) -> Run fails Error {
   claim if succeeds { identical(result.tree_at_start, result.tree) }
+  claim if succeeds { result.tree.store.handles.is_empty() }
 
   var tree = copy self
 
   // If this tree comes from an earlier run, the handles that it left open end with that run.
-  for handle, _ in @store.handles { tree.store.close(handle) }
+  for handle, _ in @store.handles {
+    invariant every open, _ in tree.store.handles { _rest.has(open) }
+
+    tree.store.close(handle)
+  }
+
   tree.store.set_quota(quota) catch reason { fail Error { operation: :start, path: "/", reason } }
   Run { tree, tree_at_start: tree, judge: Judge.new(tree.store, permitted) }
 }

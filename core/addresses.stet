@@ -10,6 +10,11 @@ pub spec fn Store.leads_to(self, names: [Text], place: Place) -> Bool {
   ends_at(@nodes, names, place)
 }
 
+// Whether an entry has lost its name, and is only kept because it's open.
+pub spec fn Store.is_deleted(self, id: NodeId) -> Bool {
+  id != root and @nodes.get(id) is some(node) and node.place is none
+}
+
 // Whether two trees differ at a real path: only one has an entry there, or the two entries differ.
 pub spec fn differ_at(before: Store, after: Store, names: [Text]) -> Bool {
   match (before.entry(names), after.entry(names)) {

@@ -122,6 +122,7 @@ pub fn slot(store: Store, path: Str) -> Slot? fails Reason {
 // Returns an entry's real path, which is the absolute one that has no links or dots on the way. A
 // deleted file has none.
 pub fn real_path(store: Store, id: NodeId) -> Text? {
+  claim (result is none) == store.is_deleted(id)
   claim every address: Address {
     if store.entry(address.names) == id {
       result is some(path) and path.bytes == spelled(address.names)
