@@ -1,5 +1,6 @@
 // Turns each request into the effect that it would have, without changing anything.
 import ./lookup { Slot, follow, path_to }
+import ./paths { Address, spelled }
 import ./reasons { Reason }
 import ./store { Addition, Content, Effect, NodeId, Opening, Place, Splice, Store }
 
@@ -9,10 +10,28 @@ pub data Plan { effect: Effect, links: List<Text> }
 // Returns the real paths that an effect would change. For a move they're its two ends, and a
 // deleted file has none.
 pub fn touched_by(store: Store, effect: Effect) -> List<Text> {
+  claim every address: Address {
+    if store.is_target(effect, address.names) {
+      any path in result { path.bytes == spelled(address.names) }
+    }
+  }
+
   match effect {
     :add(addition) => {
       var touched: List<Text> = [path_to(store, addition.place)]
-      for at, name in addition.below { touched.push("{touched[at]}/{name}") }
+      for at, name in addition.below {
+        invariant touched.size == at + 1
+        invariant every count, path in touched {
+          every address: Address {
+            if store.is_on_chain(address.names, addition, count) {
+              path.bytes == spelled(address.names)
+            }
+          }
+        }
+
+        touched.push("{touched[at]}/{name}")
+      }
+
       touched
     }
     :splice(splice) => paths_of(store, splice.file)

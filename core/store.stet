@@ -3,9 +3,9 @@
 // A change is described as an Effect. `refusal` says whether it may happen, and `apply` can't fail,
 // so no change is ever half made.
 
-part addresses, ranks
+part addresses, footprints, ranks
 
-import ./paths
+import ./paths { Address }
 import ./reasons { Reason }
 
 pub type NodeId = distinct Int
@@ -239,41 +239,85 @@ pub fn Store.apply(edit self, take effect: Effect) {
   claim identical(@handles, old @handles)
   claim if old effect is not :splice(_) { keeps_open_files(old @nodes, @nodes) }
 
+  // No real path changes, other than those that the effect is about.
+  claim every address: Address {
+    if differ_at(old self, self, address.names) { (old self).may_change(old effect, address.names) }
+  }
+
   match take effect {
     :add(addition) => @add(addition)
     :splice(splice) => @splice(splice)
-    :remove(ids) => for id in ids {
-      invariant every other in ids { not @is_pinned(other) }
-      invariant keeps_read_only(old @nodes, @nodes)
-      invariant keeps_open_files(old @nodes, @nodes)
-
-      @unlink(id)
-    }
-    :move(id, to) => {
-      if @at(to) is some(replaced) {
-        @unlink(replaced)
-        proof unlinking_puts_nothing_within(old @nodes, @nodes, @ranks, to.folder, id)
-      }
-
-      @relocate(id, to)
-    }
+    :remove(ids) => @remove(ids)
+    :move(id, to) => @move(id, to)
     :leave(_) => {}
   }
+}
+
+fn Store.remove(edit self, ids: List<NodeId>) {
+  proved require every id in ids { not @is_pinned(id) }
+  claim keeps_open_files(old @nodes, @nodes) and keeps_looks(old @nodes, @nodes)
+  claim stays_within(:remove(ids), old self, self)
+
+  for id in ids {
+    invariant every other in ids { not @is_pinned(other) }
+    invariant keeps_read_only(old @nodes, @nodes)
+    invariant keeps_open_files(old @nodes, @nodes)
+    invariant keeps_looks(old @nodes, @nodes)
+    invariant stays_within(:remove(ids), old self, self)
+
+    @unlink(id)
+  }
+}
+
+fn Store.move(edit self, id: NodeId, to: Place) {
+  proved require @refusal_to_move(id, to) is none
+  claim keeps_open_files(old @nodes, @nodes) and keeps_looks(old @nodes, @nodes)
+  claim stays_within(:move(id, to), old self, self)
+
+  if @at(to) is some(replaced) {
+    @unlink(replaced)
+    proof unlinking_puts_nothing_within(old @nodes, @nodes, @ranks, to.folder, id)
+    prove relinks_only(old @nodes, @nodes, to, to) and (old self).place(id) == @place(id)
+  }
+
+  @relocate(id, to)
+  prove relinks_only(old @nodes, @nodes, (old self).place(id), to)
+  proof move_stays_within(old self, self, id, to)
 }
 
 fn Store.add(edit self, take addition: Addition) {
   proved require @refusal_to_name(addition.place) is none
   proved require @refusal_to_grow(addition.content.size()) is none
-  claim keeps_open_files(old @nodes, @nodes)
+  claim keeps_open_files(old @nodes, @nodes) and keeps_looks(old @nodes, @nodes)
+  claim stays_within(:add(old addition), old self, self)
 
   Addition { place, below, content } = take addition
   var next = place
-  for name in below {
+  for count, name in below {
     invariant @refusal_to_name(next) is none
     invariant keeps_read_only(old @nodes, @nodes)
     invariant keeps_open_files(old @nodes, @nodes)
+    invariant keeps_looks(old @nodes, @nodes) and every id, _ in old @nodes { @nodes.has(id) }
+    invariant stays_within(:add(old addition), old self, self)
+    invariant every address: Address {
+      if @leads_to(address.names, next) {
+        (old self).is_on_chain(address.names, old addition, count)
+      }
+    }
 
+    spec earlier = self
+    spec previous = next
     next = Place { folder: @insert(next, :folder), name }
+    prove every address: Address {
+      if @leads_to(address.names, next) {
+        (old self).is_on_chain(address.names, old addition, count + 1)
+      }
+    } by {
+      spec above = Address { names: address.names[..address.names.size - 1] }
+      if earlier.entry(above.names) is some(other) { up_undoes_down(earlier, above.names, other) }
+      prove earlier.leads_to(above.names, previous)
+      prove (old self).is_on_chain(above.names, old addition, count)
+    }
   }
 
   _ = @insert(next, content)
@@ -281,6 +325,16 @@ fn Store.add(edit self, take addition: Addition) {
 
 fn Store.insert(edit self, place: Place, take content: Content) -> NodeId {
   proved require @refusal_to_name(place) is none and @refusal_to_grow(content.size()) is none
+  claim every address: Address {
+    entry_by(@nodes, address.names)
+      == if ends_at(old @nodes, address.names, place) {
+        result
+      } else {
+        entry_by(old @nodes, address.names)
+      }
+  } by {
+    leaf_has_one_path(old @nodes, @nodes, place, address.names)
+  }
 
   id = NodeId(@next_id)
   @next_id += 1
@@ -293,6 +347,7 @@ fn Store.insert(edit self, place: Place, take content: Content) -> NodeId {
 
 fn Store.splice(edit self, splice: Splice) {
   proved require @refusal_to_splice(splice) is none
+  claim has_same_entries(old @nodes, @nodes)
 
   :file(bytes) = edit @nodes[splice.file].content else panic("only a file is spliced")
   @used += splice.size - bytes.size
@@ -304,6 +359,19 @@ fn Store.splice(edit self, splice: Splice) {
 fn Store.unlink(edit self, id: NodeId) {
   require @nodes[id].children.is_empty()
   proved require not @is_pinned(id)
+  claim relinks_only(old @nodes, @nodes, (old self).place(id), (old self).place(id))
+  claim keeps_open_files(old @nodes, @nodes) and keeps_looks(old @nodes, @nodes)
+  claim every address: Address {
+    entry_by(@nodes, address.names)
+      == if entry_by(old @nodes, address.names) == id {
+        none
+      } else {
+        entry_by(old @nodes, address.names)
+      }
+  } by {
+    leaf_has_one_path(old @nodes, @nodes, (old self).place_of(id), address.names)
+    if (old self).entry(address.names) == id { up_undoes_down(old self, address.names, id) }
+  }
 
   place = @place_of(id)
   @nodes[place.folder].children.swap_remove(place.name)
@@ -320,6 +388,8 @@ fn free_if_unused(edit nodes: Map<NodeId, Node>, edit used: Size, id: NodeId) {
 fn Store.relocate(edit self, id: NodeId, to: Place) {
   proved require @refusal_to_name(to) is none and not @is_pinned(id)
   proved require not lies_within(@nodes, @ranks, to.folder, id)
+  claim relinks_only(old @nodes, @nodes, (old self).place(id), to)
+  claim keeps_open_files(old @nodes, @nodes) and keeps_looks(old @nodes, @nodes)
 
   @ranks = proof_only(raised(@nodes, @ranks, id, rank_of(@ranks, to.folder) + 1))
   from = @place_of(id)
@@ -331,6 +401,7 @@ fn Store.relocate(edit self, id: NodeId, to: Place) {
 // A handle's number is never used again, so a stale one can't reach another file.
 pub fn Store.open(edit self, take opening: Opening) -> Handle {
   require @nodes[opening.file].content is :file(_)
+  claim has_same_entries(old @nodes, @nodes)
 
   handle = Handle(@next_handle)
   @next_handle += 1
@@ -340,6 +411,8 @@ pub fn Store.open(edit self, take opening: Opening) -> Handle {
 }
 
 pub fn Store.close(edit self, handle: Handle) {
+  claim has_same_entries(old @nodes, @nodes)
+
   opening = @handles.swap_remove(handle) else panic("only an open handle is closed")
   @nodes[opening.file].open_count -= 1
   free_if_unused(edit @nodes, edit @used, opening.file)
