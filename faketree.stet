@@ -7,10 +7,10 @@ part tree, run, handles, judge, faults, report
 
 import ./core/changes
 import ./core/lookup { LastLink }
-import ./core/paths { Address, spelled }
+import ./core/paths { Address, lies_in, spelled }
 import ./core/plans { Plan }
 import ./core/reasons
-import ./core/store { Content, NodeId, Opening, Store }
+import ./core/store { Content, Effect, NodeId, Opening, Store, differ_at }
 
 pub type Reason = reasons.Reason
 pub type OpenMode = plans.OpenMode

@@ -30,6 +30,8 @@ fn Judge.new(start: Store, permitted: [Str]) -> Judge fails Error {
 }
 
 fn Judge.permits(self, real_path: Str) -> Bool {
+  claim result == @allows(real_path)
+
   @permitted.any(folder => paths.is_within(real_path, folder))
 }
 
@@ -54,9 +56,44 @@ fn Judge.observe(edit self, call: Call, links: [Text], touched: [Text]) {
   }
 }
 
+spec fn Judge.allows(self, real_path: [u8]) -> Bool {
+  any folder in @permitted { lies_in(real_path, folder) }
+}
+
 // Whether a change at this path is either permitted or on record.
-spec fn Judge.accounts_for(self, real_path: Text) -> Bool {
-  @permits(real_path) or any escape in @escapes { escape.real_path == real_path }
+spec fn Judge.accounts_for(self, real_path: [u8]) -> Bool {
+  @allows(real_path) or any escape in @escapes { escape.real_path.bytes == real_path }
+}
+
+// Like `accounts_for`, but an escape also stands for what's below it, as a moved folder's does.
+spec fn Judge.covers(self, real_path: [u8]) -> Bool {
+  @allows(real_path) or any escape in @escapes { lies_in(real_path, escape.real_path) }
+}
+
+// Whether each real path where two trees differ is permitted, or is at or below an escape.
+spec fn Judge.explains(self, before: Tree, after: Tree) -> Bool {
+  every address: Address {
+    if differ_at(before.store, after.store, address.names) { @covers(spelled(address.names)) }
+  }
+}
+
+// To account for an effect's targets is to cover all that it may change.
+proof fn targets_cover_effect(judge: Judge, before: Store, effect: Effect, names: [Text]) {
+  require every address: Address {
+    if before.is_target(effect, address.names) { judge.accounts_for(spelled(address.names)) }
+  }
+
+  claim if before.may_change(effect, names) { judge.covers(spelled(names)) }
+
+  prove every depth in 0..=names.size {
+    if before.is_target(effect, names[..depth]) { judge.covers(spelled(names)) }
+  } by {
+    spec top = Address { names: names[..depth] }
+    prove judge.accounts_for(spelled(top.names))
+    paths.below_lies_in(names, depth)
+  }
+
+  prove names[..names.size] == names
 }
 
 spec fn Judge.extends(self, earlier: Judge) -> Bool {

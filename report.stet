@@ -46,6 +46,19 @@ pub fn Run.report(self) -> Report {
   claim result.forbidden_changes
     == result.changes.filter(change => not @judge.permits(change.path()))
 
+  // Each forbidden change has an escape to explain it.
+  claim every change in result.forbidden_changes {
+    any escape in result.escapes { lies_in(change.path(), escape.real_path) }
+  }
+
+  // A clean report means that nothing is open, nothing escaped and nothing differs outside.
+  claim result.is_clean() == (@tree.store.handles.is_empty() and @judge.escapes.is_empty())
+  claim every address: Address {
+    if result.is_clean() and differ_at(@tree_at_start.store, @tree.store, address.names) {
+      @judge.allows(spelled(address.names))
+    }
+  }
+
   claim result.escapes == @judge.escapes.keys()
 
   // Each open handle is listed once. Their numbers rise, so that's the order they were opened in.
@@ -55,6 +68,8 @@ pub fn Run.report(self) -> Report {
   }
 
   net = changes.between(@tree_at_start.store, @tree.store)
+  prove every change in net { @judge.covers(change.path()) }
+  prove every escape in @judge.escapes { @judge.escapes.keys().has(escape) }
   Report {
     changes: net,
     forbidden_changes: net.filter(change => not @judge.permits(change.path())),

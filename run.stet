@@ -15,6 +15,10 @@ pub unique type Run {
       identical(@tree, old @tree) and identical(@judge, old @judge)
     }
   }
+  // No call changes anything outside the permitted folders, unless an escape says so. That holds of
+  // each call, even if a later one undoes it, and of the run as a whole.
+  claim every method { @judge.explains(old @tree, @tree) }
+  claim @judge.explains(@tree_at_start, @tree)
   // An escape is never forgotten, and a run can't widen its own permission.
   claim every method { @judge.extends(old @judge) }
   claim every method { identical(@tree_at_start, old @tree_at_start) }
@@ -158,4 +162,11 @@ fn Run.perform(edit self, call: Call, take plan: Plan) fails Error {
   @admit(call, plans.reached_by(@tree.store, effect))
   @judge.observe(call, links, plans.touched_by(@tree.store, effect))
   @tree.store.apply(effect)
+  prove every address: Address {
+    if (old @tree.store).may_change(old plan.effect, address.names) {
+      @judge.covers(spelled(address.names))
+    }
+  } by {
+    targets_cover_effect(@judge, old @tree.store, old plan.effect, address.names)
+  }
 }

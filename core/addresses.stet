@@ -24,6 +24,10 @@ pub spec fn differ_at(before: Store, after: Store, names: [Text]) -> Bool {
   }
 }
 
+pub spec fn look_the_same(before: Store, after: Store) -> Bool {
+  every address: Address { not differ_at(before, after, address.names) }
+}
+
 spec fn look_alike(a: Node?, b: Node?) -> Bool {
   a?.content == b?.content and a?.is_read_only == b?.is_read_only
 }

@@ -48,10 +48,26 @@ pub fn join(folder: Str, name: Str) -> Text {
   if folder == "/" { "/{name}" } else { "{folder}/{name}" }
 }
 
+// Whole names are compared, so /app-old doesn't lie in /app.
+pub spec fn lies_in(path: [u8], folder: [u8]) -> Bool {
+  folder == ['/'] or (folder + ['/']).is_prefix_of(path + ['/'])
+}
+
+// What's below a path lies in that path, and in each folder that it lies in.
+pub proof fn below_lies_in(steps: [Text], depth: Int) {
+  require 0 <= depth <= steps.size
+
+  claim lies_in(spelled(steps), spelled(steps[..depth]))
+  claim every folder: Text {
+    if lies_in(spelled(steps[..depth]), folder) { lies_in(spelled(steps), folder) }
+  }
+
+  if depth < steps.size { below_lies_in(steps[..steps.size - 1], depth) }
+}
+
 // Whether a real path is `folder` or is somewhere below it.
 pub fn is_within(path: Str, folder: Str) -> Bool {
-  // Whole names are compared, so /app-old isn't within /app.
-  claim result == (folder == "/" or (path.bytes + ['/']).starts_with(folder.bytes + ['/']))
+  claim result == lies_in(path, folder)
 
   folder == "/" or path == folder or (path.starts_with(folder) and path.get(folder.size) == '/')
 }

@@ -401,7 +401,7 @@ fn Store.relocate(edit self, id: NodeId, to: Place) {
 // A handle's number is never used again, so a stale one can't reach another file.
 pub fn Store.open(edit self, take opening: Opening) -> Handle {
   require @nodes[opening.file].content is :file(_)
-  claim has_same_entries(old @nodes, @nodes)
+  claim look_the_same(old self, self)
 
   handle = Handle(@next_handle)
   @next_handle += 1
@@ -411,11 +411,13 @@ pub fn Store.open(edit self, take opening: Opening) -> Handle {
 }
 
 pub fn Store.close(edit self, handle: Handle) {
-  claim has_same_entries(old @nodes, @nodes)
+  claim look_the_same(old self, self)
 
   opening = @handles.swap_remove(handle) else panic("only an open handle is closed")
   @nodes[opening.file].open_count -= 1
   free_if_unused(edit @nodes, edit @used, opening.file)
+  prove relinks_only(old @nodes, @nodes, none, none)
+  prove has_same_entries(old @nodes, @nodes)
 }
 
 // Returns the bytes of a file that's known to be one, as an open file is.
