@@ -77,6 +77,13 @@ spec fn Judge.explains(self, before: Tree, after: Tree) -> Bool {
   }
 }
 
+// Whether each real path where two trees differ is permitted, or has an escape of its own.
+spec fn Judge.itemizes(self, before: Tree, after: Tree) -> Bool {
+  every address: Address {
+    if differ_at(before.store, after.store, address.names) { @accounts_for(spelled(address.names)) }
+  }
+}
+
 // To account for an effect's targets is to cover all that it may change.
 proof fn targets_cover_effect(judge: Judge, before: Store, effect: Effect, names: [Text]) {
   require every address: Address {

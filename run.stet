@@ -19,6 +19,8 @@ pub unique type Run {
   // each call, even if a later one undoes it, and of the run as a whole.
   claim every method { @judge.explains(old @tree, @tree) }
   claim @judge.explains(@tree_at_start, @tree)
+  // Only a rename's escape stands for the paths below it too.
+  claim every method except [rename, perform] { @judge.itemizes(old @tree, @tree) }
   // An escape is never forgotten, and a run can't widen its own permission.
   claim every method { @judge.extends(old @judge) }
   claim every method { identical(@tree_at_start, old @tree_at_start) }
@@ -156,6 +158,8 @@ fn Run.perform(edit self, call: Call, take plan: Plan) fails Error {
       @judge.accounts_for(real_path)
     }
   }
+
+  claim if old plan.effect is not :move(_, _) { @judge.itemizes(old @tree, @tree) }
 
   Plan { effect, links } = take plan
   if @tree.store.refusal(effect) is some(reason) { fail call.error(reason) }
