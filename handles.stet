@@ -31,6 +31,14 @@ pub fn Run.open(edit self, path: Str, mode: OpenMode = :read) -> Handle fails Er
 
 // Returns `count` bytes from the offset `at`, or fewer if the file ends first.
 pub fn Run.read_at(edit self, handle: Handle, at: Size, count: Size) -> List<u8> fails Error {
+  spec held = (old self).bytes_behind(handle)
+
+  // Only a scripted fault keeps an open file from being read, whether or not it has a name.
+  claim if (old @tree.store.handles).has(handle) and (old @faults).is_empty() { succeeds }
+  claim if succeeds {
+    result == held[min(at, held.size)..min(at + count, held.size)]
+  }
+
   file = @use_handle(:read_at, handle)
   bytes = @tree.store.bytes_of(file)
   if at >= bytes.size { return [] }
@@ -45,17 +53,33 @@ pub fn Run.size(edit self, handle: Handle) -> Size fails Error {
 // Writes at an offset. If that's past the file's end, the gap is filled with zeros, which count
 // against the quota. If the bytes don't all fit, none are written.
 pub fn Run.write_at(edit self, handle: Handle, at: Size, bytes: [u8]) fails Error {
+  spec held = (old self).bytes_behind(handle)
+  spec size = if bytes.is_empty() { held.size } else { max(held.size, at + bytes.size) }
+
+  claim if (old self).may_write_deleted(handle, size) { succeeds }
+  claim if succeeds { is_spliced(held, @bytes_behind(handle), size, at, bytes) }
+
   @write_through(:write_at, @opening_to_write(:write_at, handle), at, bytes)
 }
 
 // Writes at the file's end.
 pub fn Run.append(edit self, handle: Handle, bytes: [u8]) fails Error {
+  spec held = (old self).bytes_behind(handle)
+
+  claim if (old self).may_write_deleted(handle, held.size + bytes.size) { succeeds }
+  claim if succeeds { @bytes_behind(handle) == held + bytes }
+
   opening = @opening_to_write(:append, handle)
   @write_through(:append, opening, @tree.store.bytes_of(opening.file).size, bytes)
 }
 
 // Cuts a file short, or pads it with zeros.
 pub fn Run.resize(edit self, handle: Handle, size: Size) fails Error {
+  claim if (old self).may_write_deleted(handle, size) { succeeds }
+  claim if succeeds {
+    is_spliced((old self).bytes_behind(handle), @bytes_behind(handle), size, 0, [])
+  }
+
   opening = @opening_to_write(:resize, handle)
   call = Call { operation: :resize, path: opening.path }
   @perform(call, plans.resize(opening, size))
@@ -71,6 +95,25 @@ pub fn Run.close(edit self, handle: Handle) fails Error {
 
   _ = @use_handle(:close, handle)
   @tree.store.close(handle)
+}
+
+// The bytes of a handle's file.
+spec fn Run.bytes_behind(self, handle: Handle) -> [u8] {
+  if @tree.store.handles.get(handle) is some(opening) {
+    @tree.store.held_by(opening.file)
+  } else {
+    []
+  }
+}
+
+// Whether a handle is open to write a deleted file, there's room for that to have this size, and no
+// fault is scripted.
+spec fn Run.may_write_deleted(self, handle: Handle, size: Int) -> Bool {
+  @tree.store.handles.get(handle) is some(opening)
+    and opening.can_write
+    and @tree.store.is_deleted(opening.file)
+    and size - @bytes_behind(handle).size <= @tree.store.quota - @tree.store.used
+    and @faults.is_empty()
 }
 
 // Returns a handle's file, for an operation that doesn't write to it.

@@ -24,6 +24,8 @@ pub unique type Run {
   // An escape is never forgotten, and a run can't widen its own permission.
   claim every method { @judge.extends(old @judge) }
   claim every method { identical(@tree_at_start, old @tree_at_start) }
+  claim every method { @tree.store.quota == old @tree.store.quota }
+  claim every method { @tree.store.keeps_read_only_of(old @tree.store) }
   // A handle is open from its `open` to its `close`, whatever else is called.
   claim every method except [open, close] {
     identical(@tree.store.handles, old @tree.store.handles)
@@ -37,7 +39,9 @@ pub unique type Run {
 // so this fails with `:full` if those are over it.
 pub fn Tree.start(self, permitted: [Str], quota: Size) -> Run fails Error {
   claim if succeeds { identical(result.tree_at_start, result.tree) }
-  claim if succeeds { result.tree.store.handles.is_empty() }
+  claim if succeeds {
+    result.tree.store.handles.is_empty() and result.tree.store.quota == quota
+  }
 
   var tree = copy self
 

@@ -47,6 +47,13 @@ pub data Addition { place: Place, below: List<Text> = [], content: Content }
 pub data Splice { file: NodeId, size: Size, at: Size = 0, bytes: List<u8> = [] }
   where at + bytes.size <= size
 
+// Whether `after` is `before` at another size, with some bytes at an offset and zeros in any gap.
+pub spec fn is_spliced(before: [u8], after: [u8], size: Int, at: Int, bytes: [u8]) -> Bool {
+  after.size == size and every index, byte in after {
+    byte == if at <= index < at + bytes.size { bytes[index - at] } else { before.get(index) else 0 }
+  }
+}
+
 pub type Effect =
   | add(Addition)
   | splice(Splice)
@@ -112,6 +119,10 @@ spec fn keeps_read_only(before: Map<NodeId, Node>, after: Map<NodeId, Node>) -> 
         and identical(now.children, was.children)
     }
   }
+}
+
+pub spec fn Store.keeps_read_only_of(self, earlier: Store) -> Bool {
+  keeps_read_only(earlier.nodes, @nodes)
 }
 
 spec fn keeps_open_files(before: Map<NodeId, Node>, after: Map<NodeId, Node>) -> Bool {
@@ -239,6 +250,16 @@ pub fn Store.apply(edit self, take effect: Effect) {
   claim identical(@handles, old @handles)
   claim if old effect is not :splice(_) { keeps_open_files(old @nodes, @nodes) }
 
+  claim if old effect is :splice(splice) {
+    is_spliced(
+      (old self).held_by(splice.file),
+      @held_by(splice.file),
+      splice.size,
+      splice.at,
+      splice.bytes,
+    )
+  }
+
   // No real path changes, other than those that the effect is about.
   claim every address: Address {
     if differ_at(old self, self, address.names) { (old self).may_change(old effect, address.names) }
@@ -348,6 +369,13 @@ fn Store.insert(edit self, place: Place, take content: Content) -> NodeId {
 fn Store.splice(edit self, splice: Splice) {
   proved require @refusal_to_splice(splice) is none
   claim has_same_entries(old @nodes, @nodes)
+  claim is_spliced(
+    (old self).held_by(splice.file),
+    @held_by(splice.file),
+    splice.size,
+    splice.at,
+    splice.bytes,
+  )
 
   :file(bytes) = edit @nodes[splice.file].content else panic("only a file is spliced")
   @used += splice.size - bytes.size
@@ -418,6 +446,11 @@ pub fn Store.close(edit self, handle: Handle) {
   free_if_unused(edit @nodes, edit @used, opening.file)
   prove relinks_only(old @nodes, @nodes, none, none)
   prove has_same_entries(old @nodes, @nodes)
+}
+
+// A file's bytes. Anything else has none.
+pub spec fn Store.held_by(self, id: NodeId) -> [u8] {
+  if @nodes.get(id) is some(node) and node.content is :file(bytes) { bytes } else { [] }
 }
 
 // Returns the bytes of a file that's known to be one, as an open file is.
