@@ -121,3 +121,17 @@ test "a rename's escape has the links of both its paths, each once" {
   expect run.report().escapes.map(escape => "{escape}")
     == ["rename /shortcut/notes changed /etc/notes, through /shortcut and /app/conf"]
 }
+
+test "a moved folder's escape stands for what's in it" {
+  var run = start()
+  run.rename("/etc", "/app/etc")
+  expect "{run.report()}" == """
+    added /app/etc
+    added /app/etc/hosts
+    removed /etc
+    removed /etc/hosts
+    not permitted: removed /etc
+    not permitted: removed /etc/hosts
+    escaped: rename /etc changed /etc
+    """
+}

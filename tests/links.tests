@@ -58,3 +58,16 @@ test "only a link has a target, and it has to be a path" {
   expect tree.read_link("/") fails Error { reason: :not_link, .. }
   expect tree.add_link("/link", each("", "a\0")) fails Error { reason: :invalid, .. }
 }
+
+test "a loop of links is an error for a run too, but its links can be removed" {
+  var tree = Tree.new()
+  tree.add_link("/ping", "pong")
+  tree.add_link("/pong", "ping")
+  expect tree.start(permitted: ["/ping"], quota: 9) fails Error { reason: :link_loop, .. }
+  var run = tree.start(permitted: ["/"], quota: 9)
+  expect run.write("/ping", "x") fails Error { reason: :link_loop, .. }
+  expect run.make_folders("/ping/a") fails Error { reason: :link_loop, .. }
+  run.remove("/pong")
+  run.write("/ping", "x")
+  expect "{run.report()}" == "modified /pong"
+}

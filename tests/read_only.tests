@@ -48,3 +48,10 @@ test "a read-only file moves with the folder above it, and stays read-only" {
   run.rename("/etc", "/moved")
   expect run.write("/moved/ssh/key", "x") fails Error { reason: :read_only, .. }
 }
+
+test "a tree can't be built further in a read-only folder" {
+  var tree = Tree.new()
+  tree.make_read_only("/")
+  expect tree.add_file("/a/b", "") fails Error { reason: :read_only, .. }
+  expect tree.list("/").is_empty()
+}

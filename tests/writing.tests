@@ -64,3 +64,8 @@ test "a run can't start over its quota" {
   tree.add_file("/a", "123")
   expect tree.start(permitted: ["/"], quota: 2) fails Error { operation: :start, reason: :full, .. }
 }
+
+test "a link's path can't end with a slash" {
+  var run = Tree.new().start(permitted: ["/"], quota: 100)
+  expect run.make_link("/link/", "a") fails Error { reason: :missing, .. }
+}
