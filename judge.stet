@@ -95,12 +95,8 @@ proof fn targets_cover_effect(judge: Judge, before: Store, effect: Effect, names
   prove every depth in 0..=names.size {
     if before.is_target(effect, names[..depth]) { judge.covers(spelled(names)) }
   } by {
-    spec top = Address { names: names[..depth] }
-    prove judge.accounts_for(spelled(top.names))
     paths.below_lies_in(names, depth)
   }
-
-  prove names[..names.size] == names
 }
 
 spec fn Judge.extends(self, earlier: Judge) -> Bool {

@@ -69,7 +69,6 @@ pub fn Run.report(self) -> Report {
 
   net = changes.between(@tree_at_start.store, @tree.store)
   prove every change in net { @judge.covers(change.path()) }
-  prove every escape in @judge.escapes { @judge.escapes.keys().has(escape) }
   Report {
     changes: net,
     forbidden_changes: net.filter(change => not @judge.permits(change.path())),

@@ -64,10 +64,7 @@ pub proof fn has_only_names(store: Store, names: [Text]) {
 
   if names.size > 0 {
     has_only_names(store, names[..names.size - 1])
-    if store.entry(names) is some(id) {
-      up_undoes_down(store, names, id)
-      prove store.nodes[id].place is some(place) and paths.is_one_step(place.name)
-    }
+    if store.entry(names) is some(id) { up_undoes_down(store, names, id) }
   }
 }
 

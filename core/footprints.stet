@@ -123,8 +123,6 @@ proof fn move_has_two_ends(before: Store, after: Store, id: NodeId, to: Place, n
   if names.size > 0 {
     above = names[..names.size - 1]
     move_has_two_ends(before, after, id, to, above)
-    prove names[..names.size] == names
-    prove every depth in 0..names.size { names[..depth] == above[..depth] }
     prove if before.entry(above) == after.entry(above)
         and before.entry(names) != after.entry(names) {
       before.is_target(:move(id, to), names)

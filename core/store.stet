@@ -302,7 +302,6 @@ fn Store.move(edit self, id: NodeId, to: Place) {
   }
 
   @relocate(id, to)
-  prove relinks_only(old @nodes, @nodes, (old self).place(id), to)
   proof move_stays_within(old self, self, id, to)
 }
 
