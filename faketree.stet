@@ -10,7 +10,9 @@ import ./core/lookup { LastLink }
 import ./core/paths { Address, lies_in, spelled }
 import ./core/plans { Plan }
 import ./core/reasons
-import ./core/store { Content, Effect, NodeId, Opening, Store, differ_at, is_spliced }
+import ./core/store {
+  Content, Effect, NodeId, Opening, Store, differ_at, is_spliced, look_the_same,
+}
 
 pub type Reason = reasons.Reason
 pub type OpenMode = plans.OpenMode

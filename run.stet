@@ -23,6 +23,7 @@ pub unique type Run {
   claim every method except [rename, perform] { @judge.itemizes(old @tree, @tree) }
   // An escape is never forgotten, and a run can't widen its own permission.
   claim every method { @judge.extends(old @judge) }
+  // What a run is measured against, its quota and its read-only entries all stay as they began.
   claim every method { identical(@tree_at_start, old @tree_at_start) }
   claim every method { @tree.store.quota == old @tree.store.quota }
   claim every method { @tree.store.keeps_read_only_of(old @tree.store) }
@@ -38,6 +39,7 @@ pub unique type Run {
 // The quota is the most bytes that all the files may hold, including those that are already there,
 // so this fails with `:full` if those are over it.
 pub fn Tree.start(self, permitted: [Str], quota: Size) -> Run fails Error {
+  claim if succeeds { look_the_same(@store, result.tree.store) }
   claim if succeeds { identical(result.tree_at_start, result.tree) }
   claim if succeeds {
     result.tree.store.handles.is_empty() and result.tree.store.quota == quota
@@ -48,6 +50,7 @@ pub fn Tree.start(self, permitted: [Str], quota: Size) -> Run fails Error {
   // If this tree comes from an earlier run, the handles that it left open end with that run.
   for handle, _ in @store.handles {
     invariant every open, _ in tree.store.handles { _rest.has(open) }
+    invariant look_the_same(@store, tree.store)
 
     tree.store.close(handle)
   }

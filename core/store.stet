@@ -144,6 +144,8 @@ pub fn Store.new() -> Store {
 }
 
 pub fn Store.set_quota(edit self, quota: Size) fails Reason {
+  claim look_the_same(old self, self)
+
   if @used > quota { fail :full }
   @quota = quota
 }
