@@ -21,6 +21,6 @@
 - A read-only folder can't gain or lose names, but its files can be written. A folder can be moved with read-only entries inside it. A run can't change what's read-only.
 - The permitted paths are resolved once, at the start, and needn't exist. A run may make or remove a permitted folder itself, but making a missing folder above it is an escape.
 - A change that goes straight outside, through no link, is an escape too, and so is rewriting a file there with the same bytes. Reading outside, opening a file there without changing it, and making a link that points there are not.
-- A rename is judged at both ends. A write by a handle is judged where its file is at that time, and one to a deleted file is never an escape.
+- A rename is judged at both ends, and a moved folder's escape stands for all that's in it. A write by a handle is judged where its file is at that time, and one to a deleted file is never an escape.
 - A scripted error only counts and strikes calls that would otherwise have succeeded. It strikes `close` only if it lists that, and the handle then stays open.
-- A second run on an earlier run's tree starts with no open handles. A handle is only meaningful in the run that opened it.
+- A second run on an earlier run's tree starts with no open handles. A handle is only meaningful in the run that opened it. Until that second run starts, a copy of the tree keeps the first one's quota, so `add_file` can be refused as `:full`.

@@ -68,17 +68,22 @@ The modes of `open` are `:read`, `:update`, `:open_or_create`, `:create` and `:c
 `is_clean()` says that there are no forbidden changes, escapes or open handles.
 
 ## What's proved
-- A refused call leaves the tree and its handles as they were, whether it was refused by a rule or by a script.
-- Used space equals the bytes in the files that are still named or open, and is never over the quota. Each name can be reached from the root.
-- An open file stays there until its last handle is closed, and deleting, moving or replacing it leaves its bytes alone.
-- A read-only entry keeps its name, its folder and what it holds.
-- Resolving a path always ends, whatever the links are. That a loop gives `:link_loop`, and that nothing else does, is only tested.
-- Each real path that a call is found to change is either in a permitted folder or recorded as an escape. No other path is recorded, and the report has every escape that was. Finding those real paths, and the permitted folders' own, is only tested.
+- **Refusals.** A refused call leaves the tree and its handles as they were, whether it was refused by a rule or by a script.
+- **Space.** Used space equals the bytes in the files that are still named or open, and is never over the quota that the run started with. Each name can be reached from the root.
+- **Open files.** An open file stays there until its last handle is closed, and deleting, moving or replacing it leaves its bytes alone. With no error scripted, `read_at` then succeeds, and so does a write to a deleted file if the handle may write and the bytes fit. `read_at` returns the file's bytes, and `write_at`, `append` and `resize` leave just the bytes that they should. Which file `open` picks is only tested.
+- **Read-only entries.** Each keeps its name, its folder and what it holds.
+- **Links.** Resolving a path always ends, whatever the links are. That a loop gives `:link_loop`, and that nothing else does, is only tested.
+- **Escapes.** If any call on a run changes what's at a real path outside the permitted folders, the report has an escape for that path, even if the change is undone later. For a rename, the escape may be for a folder above it. Resolving the permitted paths at the start is only tested, and so is reporting a write that leaves the same bytes.
+- **No false escapes, in part.** A permitted path is never recorded as an escape. That a call did touch each path that it's blamed for is only tested, as are an escape's operation, given path and links.
+- **Changes.** `changes` has each real path that differs from the tree that the run was given, as added, removed or modified, and no other. `forbidden_changes` has just those that are outside, and each is at or below an escape. That no path is listed twice is only tested.
+- **Open handles.** `open_handles` has each handle that was opened and not closed, in that order, with its path, whether it may write, and where its file is now.
+- **A clean report.** `is_clean()` is true just when there's no escape and no open handle, and then nothing outside the permitted folders differs from the start.
 
-The proofs cover calls that return. The package's own assumptions, such as that a folder is emptied before it's removed, are checked on every call and would panic.
+The proofs cover calls that return, and only resolving a path is proved to end. The package's own assumptions, such as that a folder is emptied before it's removed and that no name has a slash in it, are checked on every call and would panic.
 
 ## What's only tested
-Which calls are refused and why, where a path leads, the bytes that a write leaves, the report's changes and open handles, and which call a scripted error strikes. Besides examples of each:
-- Random runs are compared with a plain model after every call (tests/random_runs.tests).
-- About 39,000 random calls on paths are compared with a real Linux disk (test/against_linux.py).
+Besides what's named above: which calls are refused and why, where a path with links or dots leads, that a call on a path makes the change that it was asked for, which call a scripted error strikes, and how a report prints. Besides examples of each:
+- Each kind of call is tried for its name, its escape and its scripted errors (tests/every_call.tests).
+- Random runs, with up to three permitted paths and random scripted errors, are compared with a plain model after every call (tests/random_runs.tests). That covers each answer or error, the whole tree and the whole report, apart from the order of one call's escapes.
+- About 39,000 random calls on paths are compared with a real Linux disk (test/against_linux.py). Where two errors apply to one call, it only asks that both refuse.
 - Trees with 200,000 files, handles or chained links, or 5,000 levels, take about a second each or less (test/large.stet).

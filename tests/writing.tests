@@ -69,3 +69,10 @@ test "a link's path can't end with a slash" {
   var run = Tree.new().start(permitted: ["/"], quota: 100)
   expect run.make_link("/link/", "a") fails Error { reason: :missing, .. }
 }
+
+test "a copy of a run's tree keeps its quota until another run starts" {
+  var tree = copy Tree.new().start(permitted: ["/"], quota: 1).tree
+  expect tree.add_file("/a", "12") fails Error { reason: :full, .. }
+  var run = tree.start(permitted: ["/"], quota: 2)
+  run.write("/a", "12")
+}
