@@ -19,3 +19,43 @@ test "an emptied file gives its memory back" {
     run.write(path, "")
   })
 }
+
+type Freeing =
+  | overwrite
+  | recreate
+  | cut
+  | cut_little_by_little
+  | cut_once_deleted
+  | close_once_deleted
+  | remove
+  | remove_tree
+  | replace
+
+// Fills the disk with one file, and then frees all or nearly all of its space.
+fn fill_and_free(edit run: Run, path: Str, freeing: Freeing) {
+  file = run.open(path, :create_new)
+  run.resize(file, run.free_space())
+  if freeing is :remove | :remove_tree | :replace { run.close(file) }
+  if freeing is :cut_once_deleted | :close_once_deleted { run.remove(path) }
+
+  match freeing {
+    :overwrite => run.write(path, "x")
+    :recreate => _ = run.open(path, :create)
+    :cut | :cut_once_deleted => run.resize(file, 1)
+    :cut_little_by_little => {
+      while run.size(file) > 1 { run.resize(file, run.size(file) * 9 / 10) }
+    }
+    :close_once_deleted => run.close(file)
+    :remove => run.remove(path)
+    :remove_tree => run.remove_tree(path)
+    :replace => {
+      run.write("/draft", "")
+      run.rename("/draft", path)
+    }
+  }
+}
+
+test "however space is freed, its memory is too" {
+  freeing = each(Freeing.all)
+  repeat_in_little_memory((run, path) => fill_and_free(edit run, path, freeing))
+}
