@@ -33,6 +33,8 @@ pub data Node {
   children: Map<Text, NodeId> = Map(),
   is_read_only: Bool = false,
   open_count: Size = 0,
+  // The most bytes that a file has held since it last gave back its spare memory.
+  peak_size: Size = 0,
 }
 
 // What a handle refers to, the path that its caller opened, and the links on that path.
@@ -363,7 +365,7 @@ fn Store.insert(edit self, place: Place, take content: Content) -> NodeId {
   @ranks = proof_only(@ranks + [Rank { value: rank_of(@ranks, place.folder) + 1 }])
   @used += content.size()
   @nodes[place.folder].children[place.name] = id
-  @nodes[id] = Node { content, place }
+  @nodes[id] = Node { peak_size: content.size(), content, place }
   id
 }
 
@@ -378,11 +380,19 @@ fn Store.splice(edit self, splice: Splice) {
     splice.bytes,
   )
 
-  :file(bytes) = edit @nodes[splice.file].content else panic("only a file is spliced")
+  edit node = @nodes[splice.file]
+  :file(bytes) = edit node.content else panic("only a file is spliced")
   @used += splice.size - bytes.size
+  node.peak_size = max(node.peak_size, splice.size)
   bytes.truncate(splice.size)
   bytes.grow_to(splice.size, 0)
   bytes[splice.at..splice.at + splice.bytes.size].copy_from(splice.bytes)
+
+  // Giving memory back copies the file, so that waits until more than half of it is gone.
+  if bytes.size < node.peak_size / 2 {
+    bytes.shrink_to_fit()
+    node.peak_size = bytes.size
+  }
 }
 
 fn Store.unlink(edit self, id: NodeId) {

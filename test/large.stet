@@ -43,6 +43,14 @@ fn many_appends(count: Size) {
   confirm(run.size(log) == 100 * count and run.report().escapes.size == 2)
 }
 
+// To copy the file at each cut would take hours.
+fn many_cuts(count: Size) {
+  var run = start(Tree.new())
+  log = run.open("/log", :create)
+  for n in reverse 0..count { run.resize(log, 100 * n) }
+  confirm(run.tree.used_space() == 0)
+}
+
 fn deep_folders(depth: Size) {
   var run = start(Tree.new())
   bottom = "/app{"/d".repeat(depth)}"
@@ -74,6 +82,7 @@ fn main() {
   timed("200,000 files", () => many_files(200_000))
   timed("200,000 open handles", () => many_handles(200_000))
   timed("1,000,000 appends", () => many_appends(1_000_000))
+  timed("1,000,000 cuts", () => many_cuts(1_000_000))
   timed("5,000 levels of folders", () => deep_folders(5000))
   timed("200,000 links in a chain", () => long_chain_of_links(200_000))
 }
