@@ -1,11 +1,11 @@
 // What a run costs depends on what it holds now, and not on what it has finished with.
-import faketree { Run, Tree }
+import faketree { Error, Fault, Run, Tree }
 import tasks
 
 const quota = 1_000_000
 
 // Makes 300 rounds of calls on one run, with memory for about 30 times its quota.
-fn repeat_in_little_memory(round: fn(edit Run, Str) fails faketree.Error) {
+fn repeat_in_little_memory(round: fn(edit Run, Str) fails Error) {
   tasks.isolated(limits: tasks.Limits { memory: 30 * quota }, () => {
     var run = Tree.new().start(permitted: ["/"], quota: quota)
     for number in 0..300 { round(edit run, "/{number}") }
@@ -58,4 +58,15 @@ fn fill_and_free(edit run: Run, path: Str, freeing: Freeing) {
 test "however space is freed, its memory is too" {
   freeing = each(Freeing.all)
   repeat_in_little_memory((run, path) => fill_and_free(edit run, path, freeing))
+}
+
+// If each call still looked at the spent faults, this would run out of time.
+test "each of many files can have its first write struck" {
+  var run = Tree.new().start(permitted: ["/"], quota: quota)
+  for number in 0..20_000 {
+    path = "/{number}"
+    run.script(Fault { path })
+    expect run.write(path, "x") fails Error { reason: :device_error, .. }
+    run.write(path, "x")
+  }
 }
