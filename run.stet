@@ -31,6 +31,10 @@ pub unique type Run {
   claim every method except [open, close] {
     identical(@tree.store.handles, old @tree.store.handles)
   }
+  // Each call looks at every fault, so none is kept unless it's unused or can strike again.
+  claim every scripted in @faults {
+    if scripted.fault.times is some(times) { scripted.struck == 0 or scripted.struck < times }
+  }
 
 // Starts a run, which is permitted to change what's at or below the given paths. Those needn't
 // exist yet. Their links are resolved now, so the run gains nothing by changing one. A change
