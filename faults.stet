@@ -32,10 +32,7 @@ pub fn Run.script(edit self, take fault: Fault) { @faults.push(ScriptedFault { f
 
 type ScriptedFault { fault: Fault, passed: Size = 0, struck: Size = 0 }
 
-fn ScriptedFault.is_due(self) -> Bool {
-  @passed >= @fault.after
-    and (@fault.times is none or (@fault.times is some(times) and @struck < times))
-}
+fn ScriptedFault.is_due(self) -> Bool { @passed >= @fault.after and @fault.times != 0 }
 
 // Fails if a fault strikes a call that lands at these real paths, and otherwise counts the call.
 fn Run.admit(edit self, call: Call, reached: [Text]) fails Error {
@@ -47,8 +44,10 @@ fn Run.admit(edit self, call: Call, reached: [Text]) fails Error {
   }
 
   if matching.first_where(index => @faults[index].is_due()) is some(due) {
+    reason = @faults[due].fault.reason
     @faults[due].struck += 1
-    fail call.error(@faults[due].fault.reason)
+    if @faults[due].struck == @faults[due].fault.times { _ = @faults.remove(due) }
+    fail call.error(reason)
   }
 
   for index in matching { @faults[index].passed += 1 }
