@@ -76,3 +76,11 @@ test "a copy of a run's tree keeps its quota until another run starts" {
   var run = tree.start(permitted: ["/"], quota: 2)
   run.write("/a", "12")
 }
+
+test "a file in a new folder's place exists, with or without a slash after it" {
+  var run = Tree.new().start(permitted: ["/"], quota: 100)
+  run.write("/logs", "")
+  path = each("/logs", "/logs/")
+  expect run.make_folder(path) fails Error { reason: :exists, .. }
+  expect run.make_folders(path) fails Error { reason: :exists, .. }
+}
