@@ -3,6 +3,7 @@
 import errno
 import os
 import random
+import shutil
 import stat
 import subprocess
 import sys
@@ -27,7 +28,7 @@ MODES = {
 }
 KINDS = {stat.S_IFDIR: "folder", stat.S_IFREG: "file", stat.S_IFLNK: "link"}
 CALLS = """read read_link real_path list stat stat_no_follow write open make_folder make_folder
-    make_link make_link remove remove_folder rename rename""".split()
+    make_folders make_link make_link remove remove_folder remove_tree rename rename""".split()
 
 
 def random_path(rng):
@@ -43,6 +44,35 @@ def stays_inside(root, path):
         if os.path.commonpath([root, real]) != root:
             return False
     return True
+
+
+def make_folders(root, path):
+    """Like `mkdir -p`, except that it won't go back up from a folder that's missing (NOTES.md)."""
+    names = [name for name in path.removeprefix(root).split("/") if name]
+    for count in range(1, len(names) + 1):
+        folder = "/".join([root] + names[:count])
+        if ".." in names[count:]:
+            os.lstat(folder)
+        try:
+            os.mkdir(folder)
+        except FileExistsError as taken:
+            try:
+                mode = os.stat(folder).st_mode
+            except FileNotFoundError:
+                raise taken
+            if count == len(names) and not stat.S_ISDIR(mode):
+                raise
+
+
+def remove_tree(path):
+    """Like `rm -r`, which refuses a path that ends with dots, but it never goes through a link."""
+    name = path.rstrip("/")
+    if not stat.S_ISDIR(os.lstat(name).st_mode):
+        os.unlink(path)
+    elif name.endswith("."):
+        raise OSError(errno.EINVAL, "the path ends with dots")
+    else:
+        shutil.rmtree(os.path.realpath(name))
 
 
 def call_linux(root, name, path, argument=None):
@@ -65,6 +95,10 @@ def call_linux(root, name, path, argument=None):
             file.write(argument)
     elif name == "open":
         open(path, MODES[argument]).close()
+    elif name == "make_folders":
+        make_folders(root, path)
+    elif name == "remove_tree":
+        remove_tree(path)
     elif name == "make_link":
         os.symlink(root + argument if argument.startswith("/") else argument, path)
     elif name == "rename":
@@ -124,7 +158,7 @@ def main():
         replay = f"{folder}/replay"
         subprocess.run(["stet", "build", "tests/replay.stet", "--dev", "-o", replay], check=True)
         expected = []
-        for seed in range(300):
+        for seed in range(350):
             with tempfile.TemporaryDirectory(dir=folder) as root:
                 expected += record(os.path.realpath(root), random.Random(seed))
         lines = "".join(" ".join(call) + "\n" for call, _ in expected)

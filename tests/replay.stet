@@ -15,9 +15,11 @@ fn answer(edit run: Run, call: [Str]) -> Text fails faketree.Error {
     ["open", path, mode] =>
       run.close(run.open(path, OpenMode.from_name(mode) else panic("no such mode")))
     ["make_folder", path] => run.make_folder(path)
+    ["make_folders", path] => run.make_folders(path)
     ["make_link", path, target] => run.make_link(path, target)
     ["remove", path] => run.remove(path)
     ["remove_folder", path] => run.remove_folder(path)
+    ["remove_tree", path] => run.remove_tree(path)
     ["rename", from, to] => run.rename(from, to)
     else => panic("no such call")
   }
