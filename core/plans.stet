@@ -53,7 +53,8 @@ fn paths_of(store: Store, id: NodeId) -> List<Text> {
 // Plans a new entry, along with any folders above it that are missing. If a folder is wanted, it
 // may be there already.
 pub fn add_with_parents(store: Store, path: Str, take content: Content) -> Plan fails Reason {
-  route = follow(store, path, if content is :folder { :follow } else { :keep })
+  bare_path = paths.without_end_slashes(path)
+  route = follow(store, bare_path, if content is :folder { :follow } else { :keep })
   gap = match route.end {
     :missing(gap) => gap
     :found(id) if content is :folder and store.node(id).content is :folder => {
@@ -65,7 +66,8 @@ pub fn add_with_parents(store: Store, path: Str, take content: Content) -> Plan 
   // Like `mkdir -p`, this doesn't make what a dangling link points to.
   if gap.is_link_target { fail :exists }
   below = gap.names_below()
-  if gap.below.last() == "." and content is not :folder { fail :is_folder }
+  wants_folder = path.ends_with("/") or gap.below.last() == "."
+  if wants_folder and content is not :folder { fail :is_folder }
   Plan { effect: :add(Addition { place: gap.place, below, content }), links: route.links }
 }
 

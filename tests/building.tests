@@ -27,14 +27,16 @@ test "a folder can be added twice, but nothing is replaced" {
   var tree = Tree.new()
   tree.add_file("/a/b", "x")
   tree.add_folder(each("/", "/a", "/a/"))
-  expect tree.add_file(each("/a", "/a/b"), "y") fails Error { reason: :exists, .. }
-  expect tree.add_folder("/a/b") fails Error { reason: :exists, .. }
+  file = each("/a/b", "/a/b/")
+  expect tree.add_file(each("/a", file), "y") fails Error { reason: :exists, .. }
+  expect tree.add_link(file, "c") fails Error { reason: :exists, .. }
+  expect tree.add_folder(file) fails Error { reason: :exists, .. }
   expect tree.read("/a/b") == "x".bytes
 }
 
 test "a refused addition leaves no folders behind" {
   var tree = Tree.new()
-  expect tree.add_file("/a/b/", "x") fails Error { reason: :is_folder, .. }
+  expect tree.add_file(each("/a/b/", "/a/b/."), "x") fails Error { reason: :is_folder, .. }
   expect tree.add_folder("/a/../b") fails Error { reason: :missing, .. }
   expect tree.read("/a") fails Error { reason: :missing, .. }
 }
