@@ -64,7 +64,11 @@ pub fn Tree.start(self, permitted: [Str], quota: Size) -> Run fails Error {
 }
 
 // Returns the number of bytes that are left of the quota.
-pub fn Run.free_space(self) -> Size { @tree.store.quota - @tree.store.used }
+pub fn Run.free_space(self) -> Size {
+  claim result + @tree.store.bytes_in_files() == @tree.store.quota
+
+  @tree.store.quota - @tree.store.used
+}
 
 // These six answer as Tree's methods do, except that a scripted fault can strike them.
 pub fn Run.read(edit self, path: Str) -> List<u8> fails Error {

@@ -73,7 +73,11 @@ pub fn Tree.stat(self, path: Str) -> Stat? fails Error { @describe(path, :follow
 pub fn Tree.stat_no_follow(self, path: Str) -> Stat? fails Error { @describe(path, :keep) }
 
 // Returns the number of bytes in all the files, including deleted ones that are still open.
-pub fn Tree.used_space(self) -> Size { @store.used }
+pub fn Tree.used_space(self) -> Size {
+  claim result == @store.bytes_in_files()
+
+  @store.used
+}
 
 fn Tree.describe(self, path: Str, last_link: LastLink) -> Stat? fails Error {
   call = Call { operation: :stat, path }

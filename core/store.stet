@@ -459,6 +459,10 @@ pub fn Store.close(edit self, handle: Handle) {
   prove has_same_entries(old @nodes, @nodes)
 }
 
+pub spec fn Store.bytes_in_files(self) -> Int {
+  @nodes.values().sum(node => if node.content is :file(bytes) { bytes.size } else { 0 })
+}
+
 // A file's bytes. Anything else has none.
 pub spec fn Store.held_by(self, id: NodeId) -> [u8] {
   if @nodes.get(id) is some(node) and node.content is :file(bytes) { bytes } else { [] }
