@@ -57,6 +57,7 @@ pub fn Run.write_at(edit self, handle: Handle, at: Size, bytes: [u8]) fails Erro
   spec size = if bytes.is_empty() { held.size } else { max(held.size, at + bytes.size) }
 
   claim if (old self).may_write_deleted(handle, size) { succeeds }
+  claim if succeeds { @wrote_only_by(handle, old @tree) }
   claim if succeeds { is_spliced(held, @bytes_behind(handle), size, at, bytes) }
 
   @write_through(:write_at, @opening_to_write(:write_at, handle), at, bytes)
@@ -67,6 +68,7 @@ pub fn Run.append(edit self, handle: Handle, bytes: [u8]) fails Error {
   spec held = (old self).bytes_behind(handle)
 
   claim if (old self).may_write_deleted(handle, held.size + bytes.size) { succeeds }
+  claim if succeeds { @wrote_only_by(handle, old @tree) }
   claim if succeeds { @bytes_behind(handle) == held + bytes }
 
   opening = @opening_to_write(:append, handle)
@@ -76,6 +78,7 @@ pub fn Run.append(edit self, handle: Handle, bytes: [u8]) fails Error {
 // Cuts a file short, or pads it with zeros.
 pub fn Run.resize(edit self, handle: Handle, size: Size) fails Error {
   claim if (old self).may_write_deleted(handle, size) { succeeds }
+  claim if succeeds { @wrote_only_by(handle, old @tree) }
   claim if succeeds {
     is_spliced((old self).bytes_behind(handle), @bytes_behind(handle), size, 0, [])
   }
@@ -103,6 +106,13 @@ spec fn Run.bytes_behind(self, handle: Handle) -> [u8] {
     @tree.store.held_by(opening.file)
   } else {
     []
+  }
+}
+
+// Whether a handle was open to write, and every other file has the bytes that it had.
+spec fn Run.wrote_only_by(self, handle: Handle, before: Tree) -> Bool {
+  before.store.handles.get(handle) is some(opening) and opening.can_write and every file: NodeId {
+    file == opening.file or @tree.store.held_by(file) == before.store.held_by(file)
   }
 }
 

@@ -31,6 +31,12 @@ pub unique type Run {
   claim every method except [open, close] {
     identical(@tree.store.handles, old @tree.store.handles)
   }
+  // Only a call that writes can change an open file's bytes.
+  claim every method except [write, open, write_at, append, resize, write_through, perform] {
+    every handle, _ in @tree.store.handles {
+      @bytes_behind(handle) == (old self).bytes_behind(handle)
+    }
+  }
   // Each call looks at every fault, so none is kept unless it's unused or can strike again.
   claim every scripted in @faults {
     if scripted.fault.times is some(times) { scripted.struck == 0 or scripted.struck < times }
