@@ -20,6 +20,10 @@ Escape is Shown {
 }
 
 type Judge { permitted: List<Text>, escapes: Set<Escape> = Set() }
+  // A run is never blamed for what it was permitted to do.
+  claim every escape in @escapes {
+    every folder in @permitted { not lies_in(escape.real_path, folder) }
+  }
 
 fn Judge.new(start: Store, permitted: [Str]) -> Judge fails Error {
   real_paths = permitted.map(path => {

@@ -55,6 +55,8 @@ pub fn Tree.start(self, permitted: [Str], quota: Size) -> Run fails Error {
     result.tree.store.handles.is_empty() and result.tree.store.quota == quota
   }
 
+  claim if succeeds { result.judge.escapes.is_empty() }
+
   var tree = copy self
 
   // If this tree comes from an earlier run, the handles that it left open end with that run.
