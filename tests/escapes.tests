@@ -135,3 +135,10 @@ test "a moved folder's escape stands for what's in it" {
     escaped: rename /etc changed /etc
     """
 }
+
+test "a permitted link stands for what it leads to, and not for itself" {
+  var run = start("/shortcut")
+  run.remove("/shortcut/notes")
+  run.remove("/shortcut")
+  expect escaped_to(run) == ["/shortcut"]
+}
