@@ -69,9 +69,9 @@ The modes of `open` are `:read`, `:update`, `:open_or_create`, `:create` and `:c
 
 ## What's proved
 - **Refusals.** A refused call leaves the tree and its handles as they were, whether it was refused by a rule or by a script.
-- **Space.** Used space equals the bytes in the files that are still named or open, and is never over the quota that the run started with. Each name can be reached from the root.
-- **Open files.** An open file stays there until its last handle is closed, and deleting, moving or replacing it leaves its bytes alone. With no error scripted, `read_at` then succeeds, and so does a write to a deleted file if the handle may write and the bytes fit. `read_at` returns the file's bytes, and `write_at`, `append` and `resize` leave just the bytes that they should. Which file `open` picks is only tested.
-- **Read-only entries.** Each keeps its name, its folder and what it holds.
+- **Space.** `used_space` equals the bytes in the files that are still named or open, and is never over the quota that the run started with. `free_space` is the rest. Each name can be reached from the root.
+- **Open files.** An open file stays there until its last handle is closed, and only a call that writes can change its bytes, so deleting, moving or replacing it can't. With no error scripted, `read_at` then succeeds, and so does a write to a deleted file if the handle may write and the bytes fit. `read_at` returns the file's bytes, and `write_at`, `append` and `resize` leave just the bytes that they should, change no other file, and need a handle that may write. Which file `open` or `write` picks is only tested.
+- **Read-only entries.** Each keeps its name, its folder and what it holds, though that folder can be moved. That `make_read_only` marks its entry is only tested.
 - **Links.** Resolving a path always ends, whatever the links are. That a loop gives `:link_loop`, and that nothing else does, is only tested.
 - **Escapes.** If any call on a run changes what's at a real path outside the permitted folders, the report has an escape for that path, even if the change is undone later. For a rename, the escape may be for a folder above it. Resolving the permitted paths at the start is only tested, and so is reporting a write that leaves the same bytes.
 - **No false escapes, in part.** A permitted path is never recorded as an escape. That a call did touch each path that it's blamed for is only tested, as are an escape's operation, given path and links.
@@ -85,5 +85,6 @@ The proofs cover calls that return, and only resolving a path is proved to end. 
 Besides what's named above: which calls are refused and why, where a path with links or dots leads, that a call on a path makes the change that it was asked for, which call a scripted error strikes, and how a report prints. Besides examples of each:
 - Each kind of call is tried for its name, its escape and its scripted errors (tests/every_call.tests).
 - Random runs, with up to three permitted paths and random scripted errors, are compared with a plain model after every call (tests/random_runs.tests). That covers each answer or error, the whole tree and the whole report, apart from the order of one call's escapes.
-- About 39,000 random calls on paths are compared with a real Linux disk (test/against_linux.py). Where two errors apply to one call, it only asks that both refuse.
-- Trees with 200,000 files, handles or chained links, or 5,000 levels, take about a second each or less (test/large.stet).
+- About 45,000 random calls on paths are compared with a real Linux disk (test/against_linux.py). Where two errors apply to one call, or a file to be written has a slash after its name, it only asks that both refuse.
+- Trees with 200,000 files, handles or chained links, or 5,000 levels, take about two seconds each or less (test/large.stet).
+- Freed space gives its memory back, and a spent fault costs no time (tests/long_runs.tests). Each call does look at every fault that's still waiting, so script thousands of them as they're needed, and not all at once.

@@ -195,7 +195,8 @@ fn Store.is_within(self, id: NodeId, top: NodeId) -> Bool {
   true
 }
 
-// Returns why an effect can't be applied, or none if it can.
+// Returns why an effect can't be applied, or none if it can. Claims call this, so it can't panic,
+// and says `:missing` for an unknown id, which only a bug in a plan could give it.
 pub fn Store.refusal(self, effect: Effect) -> Reason? {
   match effect {
     :add(addition) =>
