@@ -1,15 +1,9 @@
 # Notes
 
 ## Open questions
-- **Is a write outside the permitted folders refused, or only reported?** SPEC.md says that the fake *enforces* read-only entries and the quota, and *reports* escapes. So the write goes through, as it would on a real disk, and the report lists it. A write that was refused for another reason changed nothing, and isn't an escape.
-- **May a read-only file be deleted?** On Unix it may, if its folder is writable. Here it may not, nor be renamed or replaced, since a test that marks an entry read-only most likely means "hands off".
-- **May a folder be moved with a read-only entry inside it?** It may, as on Unix. So a run can move the folder aside and put another file at a read-only file's path, which the report lists as modified. The alternative is to refuse the rename.
 - **Should a handle from another run be refused?** A handle is just a number, and two runs from one tree give out the same ones. So a run takes another's handle for its own, and may write to or close the wrong file. To refuse it, each run would need an identity, from a new argument of `start` or from a port such as Random.
 - **Should a scripted error with a path strike a deleted file that's still open?** It doesn't, even if the path is "/", since the file is nowhere. The alternative is to match the path that the file last had.
-- **If a permitted path is a link, may the run replace the link?** Only what it leads to is permitted, so switching a `current` link is an escape unless its folder is permitted. The alternative is to permit both, as a scripted error's path stands for both.
 - **Should a copy of `run.tree` keep the run's quota?** It does until a second run starts, along with the space of deleted files that were open, so `add_file` can be refused as `:full`. The alternative is that building a tree is never limited.
-- **Should `make_folders` go back up from a folder that's missing?** `make_folders("bin/../lib")` gives `:missing` if there's no bin, where `mkdir -p` makes both.
-- **Does a test need files that are larger than memory?** The zeros of a gap are really stored. So under a huge quota, a huge `resize` or offset stops the test for lack of memory. The alternative is sparse files.
 
 ## Rules that must always hold
 1. A refused operation leaves the tree unchanged.
@@ -26,9 +20,13 @@
 - A chain of links may be any length, where Linux stops at 40. There are no hard links, owners or times.
 - Only a file's bytes take space, including the zeros of a gap. A write that doesn't fit writes nothing.
 - `make_folders` and `remove_tree` do all of their work or none.
+- A read-only entry can't be deleted, renamed or replaced, but a folder that holds one may be moved.
 - A read-only folder can't gain or lose names, but its files can be written. A run can't change what's read-only.
 - The permitted paths are resolved once, at the start, and needn't exist. A run may make or remove a permitted folder itself, but making a missing folder above it is an escape.
+- A permitted path that's a link permits only what it leads to, so replacing the link is an escape unless its folder is permitted.
+- A write outside the permitted folders goes through, and is reported. One that's refused for another reason isn't an escape.
 - A change that goes straight outside, through no link, is an escape too, and so is rewriting a file there with the same bytes. Reading outside, opening a file there without changing it, and making a link that points there are not.
 - A rename is judged at both ends, and a moved folder's escape stands for all that's in it. A write by a handle is judged where its file is at that time, and one to a deleted file is never an escape.
 - A scripted error only counts and strikes calls that would otherwise have succeeded. It strikes `close` only if it lists that, and the handle then stays open.
+- A scripted error below a folder doesn't strike a rename of that folder.
 - A second run on an earlier run's tree starts with no open handles.

@@ -67,6 +67,10 @@ The modes of `open` are `:read`, `:update`, `:open_or_create`, `:create` and `:c
 
 `is_clean()` says that there are no forbidden changes, escapes or open handles.
 
+## Limits
+- `make_folders` doesn't go back up from a missing folder. If there's no bin, `make_folders("bin/../lib")` gives `:missing`, where `mkdir -p` makes both.
+- The zeros of a gap take real memory. So under a huge quota, a huge `resize` or offset stops the test for lack of it.
+
 ## What's proved
 - **Refusals.** A refused call leaves the tree and its handles as they were, whether it was refused by a rule or by a script.
 - **Space.** `used_space` equals the bytes in the files that are still named or open, and is never over the quota that the run started with. `free_space` is the rest. Each name can be reached from the root.

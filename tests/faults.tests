@@ -69,6 +69,13 @@ test "a fault's path matches however either is spelled" {
   expect run.remove_tree("/app") fails Error { reason: :device_error, .. }
 }
 
+test "a fault below a folder doesn't strike a rename of that folder" {
+  var run = start()
+  run.script(Fault { path: each("/app/lib/code", "/app/moved/code") })
+  run.rename("/app/lib", "/app/moved")
+  expect run.report().unused_faults.size == 1
+}
+
 test "a fault's path can go through a link that the run makes" {
   var run = start()
   run.script(Fault { operations: [:write, :remove], path: "/app/next", times: 2 })
