@@ -11,6 +11,15 @@ pub fn Run.open(edit self, path: Str, mode: OpenMode = :read) -> Handle fails Er
       and opening.can_write == (mode != :read)
   }
 
+  // In no run does the handle stand for a file that was opened by another path, or in another way.
+  claim if succeeds {
+    every other: Store {
+      if other.handles.get(result) is some(opening) {
+        opening.path == path and opening.can_write == (mode != :read)
+      }
+    }
+  }
+
   // The handle is newer than all the others, and those stay as they were.
   claim if succeeds {
     every other, _ in before { Int(other) < Int(result) }
@@ -33,6 +42,8 @@ pub fn Run.open(edit self, path: Str, mode: OpenMode = :read) -> Handle fails Er
 pub fn Run.read_at(edit self, handle: Handle, at: Size, count: Size) -> List<u8> fails Error {
   spec held = (old self).bytes_behind(handle)
 
+  claim if not (old @tree.store.handles).has(handle) { fails Error { reason: :closed, .. } }
+
   // Only a scripted fault keeps an open file from being read, whether or not it has a name.
   claim if (old @tree.store.handles).has(handle) and (old @faults).is_empty() { succeeds }
   claim if succeeds {
@@ -46,6 +57,8 @@ pub fn Run.read_at(edit self, handle: Handle, at: Size, count: Size) -> List<u8>
 }
 
 pub fn Run.size(edit self, handle: Handle) -> Size fails Error {
+  claim if not (old @tree.store.handles).has(handle) { fails Error { reason: :closed, .. } }
+
   file = @use_handle(:size, handle)
   @tree.store.bytes_of(file).size
 }
@@ -56,6 +69,7 @@ pub fn Run.write_at(edit self, handle: Handle, at: Size, bytes: [u8]) fails Erro
   spec held = (old self).bytes_behind(handle)
   spec size = if bytes.is_empty() { held.size } else { max(held.size, at + bytes.size) }
 
+  claim if not (old @tree.store.handles).has(handle) { fails Error { reason: :closed, .. } }
   claim if (old self).may_write_deleted(handle, size) { succeeds }
   claim if succeeds { @wrote_only_by(handle, old @tree) }
   claim if succeeds { is_spliced(held, @bytes_behind(handle), size, at, bytes) }
@@ -67,6 +81,7 @@ pub fn Run.write_at(edit self, handle: Handle, at: Size, bytes: [u8]) fails Erro
 pub fn Run.append(edit self, handle: Handle, bytes: [u8]) fails Error {
   spec held = (old self).bytes_behind(handle)
 
+  claim if not (old @tree.store.handles).has(handle) { fails Error { reason: :closed, .. } }
   claim if (old self).may_write_deleted(handle, held.size + bytes.size) { succeeds }
   claim if succeeds { @wrote_only_by(handle, old @tree) }
   claim if succeeds { @bytes_behind(handle) == held + bytes }
@@ -77,6 +92,7 @@ pub fn Run.append(edit self, handle: Handle, bytes: [u8]) fails Error {
 
 // Cuts a file short, or pads it with zeros.
 pub fn Run.resize(edit self, handle: Handle, size: Size) fails Error {
+  claim if not (old @tree.store.handles).has(handle) { fails Error { reason: :closed, .. } }
   claim if (old self).may_write_deleted(handle, size) { succeeds }
   claim if succeeds { @wrote_only_by(handle, old @tree) }
   claim if succeeds {
@@ -91,6 +107,7 @@ pub fn Run.resize(edit self, handle: Handle, size: Size) fails Error {
 // Closing a deleted file's last handle frees its space. If a scripted fault strikes, the handle
 // stays open, since a refused operation changes nothing.
 pub fn Run.close(edit self, handle: Handle) fails Error {
+  claim if not (old @tree.store.handles).has(handle) { fails Error { reason: :closed, .. } }
   claim if succeeds { not @tree.store.handles.has(handle) }
   claim every other: Handle {
     other == handle or @tree.store.handles.get(other) == (old @tree.store.handles).get(other)

@@ -1,5 +1,5 @@
 // A handle only works in the run that opened it.
-import faketree { Error, Run, Tree }
+import faketree { Error, Fault, Handle, OpenMode, Run, Tree }
 
 fn start() -> Run {
   var tree = Tree.new()
@@ -40,4 +40,52 @@ test "a run refuses the handles of the run that its tree came from, even a later
   later = first.open("/a/one", :update)
   expect second.append(each(earlier, later), "x") fails Error { reason: :closed, .. }
   expect second.report().changes.is_empty()
+}
+
+// Two of these lead to one file.
+table Spelling | path: Str {
+  one          | "/a/one"
+  two          | "/a/two"
+  dotted       | "/a/./one"
+  created      | "/a/new"
+}
+
+data Request { spelling: Spelling, mode: OpenMode }
+
+fn Request.is_like(self, other: Request) -> Bool {
+  @spelling == other.spelling and (@mode == :read) == (other.mode == :read)
+}
+
+// Returns the requests that succeeded, each with its handle.
+fn open_all(edit run: Run, requests: [Request]) -> List<(Request, Handle)> {
+  var opened = List<(Request, Handle)>()
+  for request in requests {
+    handle = run.open(request.spelling.path, request.mode) catch _ { continue }
+    opened.push((request, handle))
+  }
+
+  opened
+}
+
+test "a handle is only ever taken for one that was opened alike" (
+  theirs: List<Request>,
+  ours: List<Request>,
+) {
+  var other = start(), run = start()
+  strays = open_all(edit other, theirs)
+  own = open_all(edit run, ours)
+  for (request, stray) in strays {
+    if own.any(((asked, handle)) => handle == stray and asked.is_like(request)) { continue }
+
+    // A call that's refused doesn't use up a scripted error.
+    run.script(Fault {})
+    before = run.report()
+    expect run.read_at(stray, 0, 1) fails Error { reason: :closed, .. }
+    expect run.size(stray) fails Error { reason: :closed, .. }
+    expect run.write_at(stray, 0, "x") fails Error { reason: :closed, .. }
+    expect run.append(stray, "x") fails Error { reason: :closed, .. }
+    expect run.resize(stray, 0) fails Error { reason: :closed, .. }
+    expect run.close(stray) fails Error { reason: :closed, .. }
+    expect run.report() == before
+  }
 }
