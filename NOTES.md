@@ -1,7 +1,6 @@
 # Notes
 
 ## Open questions
-- **Should a handle from another run be refused?** A handle is just a number, and two runs from one tree give out the same ones. So a run takes another's handle for its own, and may write to or close the wrong file. To refuse it, each run would need an identity, from a new argument of `start` or from a port such as Random.
 - **Should a scripted error with a path strike a deleted file that's still open?** It doesn't, even if the path is "/", since the file is nowhere. The alternative is to match the path that the file last had.
 - **Should a copy of `run.tree` keep the run's quota?** It does until a second run starts, along with the space of deleted files that were open, so `add_file` can be refused as `:full`. The alternative is that building a tree is never limited.
 
@@ -13,6 +12,7 @@
 5. A write is judged by where it lands after links are resolved, and nothing outside the permitted folders changes without the report saying so.
 6. A loop of links gives an error, and never a hang.
 7. The report lists exactly the paths that differ from the start, and exactly the handles that are still open.
+8. A run never takes a handle for one that was opened by a different path.
 
 ## Other rules
 - A relative path starts at the root. Names are case-sensitive and of any length. An empty path is `:missing`, and one with a zero byte is `:invalid`.

@@ -68,6 +68,7 @@ The modes of `open` are `:read`, `:update`, `:open_or_create`, `:create` and `:c
 `is_clean()` says that there are no forbidden changes, escapes or open handles.
 
 ## Limits
+- A run refuses another run's handle as `:closed`. But two runs that made the same calls can't be told apart, so it may take the handle for one of its own that was opened by the same path, if both may write or neither may.
 - `make_folders` doesn't go back up from a missing folder. If there's no bin, `make_folders("bin/../lib")` gives `:missing`, where `mkdir -p` makes both.
 - The zeros of a gap take real memory. So under a huge quota, a huge `resize` or offset stops the test for lack of it.
 
@@ -75,6 +76,7 @@ The modes of `open` are `:read`, `:update`, `:open_or_create`, `:create` and `:c
 - **Refusals.** A refused call leaves the tree and its handles as they were, whether it was refused by a rule or by a script.
 - **Space.** `used_space` equals the bytes in the files that are still named or open, and is never over the quota that the run started with. `free_space` is the rest. Each name can be reached from the root.
 - **Open files.** An open file stays there until its last handle is closed, and only a call that writes can change its bytes, so deleting, moving or replacing it can't. With no error scripted, `read_at` then succeeds, and so does a write to a deleted file if the handle may write and the bytes fit. `read_at` returns the file's bytes, and `write_at`, `append` and `resize` leave just the bytes that they should, change no other file, and need a handle that may write. Which file `open` or `write` picks is only tested.
+- **Stray handles.** Each call that takes a handle gives `:closed` unless that handle is open in its run. No run takes a handle for one that was opened by another path, or that differs in whether it may write.
 - **Read-only entries.** Each keeps its name, its folder and what it holds, though that folder can be moved. That `make_read_only` marks its entry is only tested.
 - **Links.** Resolving a path always ends, whatever the links are. That a loop gives `:link_loop`, and that nothing else does, is only tested.
 - **Escapes.** If any call on a run changes what's at a real path outside the permitted folders, the report has an escape for that path, even if the change is undone later. For a rename, the escape may be for a folder above it. Resolving the permitted paths at the start is only tested, and so is reporting a write that leaves the same bytes.

@@ -17,7 +17,8 @@ import ./core/store {
 pub type Reason = reasons.Reason
 pub type OpenMode = plans.OpenMode
 
-// An open file, in the run that opened it.
+// An open file, in the run that opened it. Any other run refuses it as `:closed`, but may take it
+// for one of its own that was opened by the same path, if both may write or neither may.
 pub type Handle = store.Handle
 
 // The kinds of call, each named for its method.

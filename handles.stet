@@ -22,7 +22,7 @@ pub fn Run.open(edit self, path: Str, mode: OpenMode = :read) -> Handle fails Er
 
   // The handle is newer than all the others, and those stay as they were.
   claim if succeeds {
-    every other, _ in before { Int(other) < Int(result) }
+    every other, _ in before { other < result }
   }
 
   claim if succeeds {
@@ -161,7 +161,7 @@ fn Run.write_through(edit self, operation: Operation, opening: Opening, at: Size
 
 fn Run.opening(self, operation: Operation, handle: Handle) -> Opening fails Error {
   @tree.store.handles.get(handle)
-    else fail Error { operation, path: "handle {Int(handle)}", reason: :closed }
+    else fail Error { operation, path: "handle {handle}", reason: :closed }
 }
 
 fn Run.opening_to_write(self, operation: Operation, handle: Handle) -> Opening fails Error {

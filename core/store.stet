@@ -10,7 +10,15 @@ import ./reasons { Reason }
 
 pub type NodeId = distinct Int
 
-pub type Handle = distinct Int
+// Two runs give out the same numbers, so a handle also says how it was opened. Handles are ordered
+// by their numbers.
+pub type Handle { number: Int, path: Text, can_write: Bool }
+
+Handle is Ordered
+
+Handle is Shown {
+  fn text(self) -> Text { "{@number}" }
+}
 
 pub const root = NodeId(0)
 
@@ -88,7 +96,11 @@ pub type Store {
   claim @nodes.get(root) is some(top) and top.content is :folder and top.place is none
   // No id or handle is given out twice.
   claim every id, _ in @nodes { 0 <= Int(id) < @next_id }
-  claim every handle, _ in @handles { Int(handle) < @next_handle }
+  claim every handle, _ in @handles { handle.number < @next_handle }
+  // Another run's handle can only be found here if it was opened in the same way.
+  claim every handle, opening in @handles {
+    handle.path == opening.path and handle.can_write == opening.can_write
+  }
   // A folder and its entries agree about each name.
   claim every id, node in @nodes {
     if node.place is some(place) { entry_at(@nodes, place) == id }
@@ -443,7 +455,7 @@ pub fn Store.open(edit self, take opening: Opening) -> Handle {
   require @nodes[opening.file].content is :file(_)
   claim look_the_same(old self, self)
 
-  handle = Handle(@next_handle)
+  handle = Handle { number: @next_handle, path: opening.path, can_write: opening.can_write }
   @next_handle += 1
   @nodes[opening.file].open_count += 1
   @handles[handle] = opening
