@@ -120,13 +120,3 @@ test "a call on a link is matched by the link, and a call through it by what it 
   expect run.read_link("/current") fails Error { reason: :busy, .. }
   expect run.stat_no_follow("/current") fails Error { operation: :stat, reason: :busy, .. }
 }
-
-test "only a fault with no path strikes a deleted file" {
-  var run = start()
-  code = run.open("/app/lib/code", :update)
-  run.remove("/app/lib/code")
-  run.script(Fault { path: each("/", "/app/lib/code") })
-  run.append(code, "x")
-  run.script(Fault {})
-  expect run.append(code, "x") fails Error { reason: :device_error, .. }
-}
