@@ -10,6 +10,8 @@ pub data Model {
   entries: Map<Text, Entry> = Map.of_pairs([("/", Entry { shape: :folder })]),
   // The bytes of every file that there has ever been, by its number.
   files: List<List<u8>> = [],
+  // The real path that each file last lost.
+  lost_paths: Map<Int, Text> = Map(),
   // Every handle that there has ever been, or none once it's closed.
   handles: List<Opened?> = [],
   trail: Trail = Trail {},
@@ -81,6 +83,19 @@ pub fn Model.path_of(self, file: Int) -> Text? {
   @entries.keys().first_where(path => @entries[path].shape == :file(file))
 }
 
+// Returns where a handle's file was, if the handle is open and the file is deleted.
+pub fn Model.deleted_at(self, handle: Int) -> Text? {
+  file = (try @handles[handle]).file
+  if @path_of(file) is none { @lost_paths[file] } else { none }
+}
+
+// Returns the model without any file or link that's at or above a real path.
+pub fn Model.cleared_for(self, real_path: Str) -> Model {
+  var cleared = copy self
+  cleared.entries.retain((path, entry) => entry.shape == :folder or not is_under(real_path, path))
+  cleared
+}
+
 pub fn Model.used_space(self) -> Int {
   var total = 0
   for file, bytes in @files {
@@ -101,6 +116,7 @@ fn Model.check_name_may_change(self, real_path: Str) {
 fn Model.set(edit self, real_path: Str, take entry: Entry?) {
   if @entries.has(real_path) and entry is not none { fail Reason.exists }
   @check_name_may_change(real_path)
+  if @entries.get(real_path)?.shape is some(:file(file)) { @lost_paths[file] = real_path }
   if entry is some(new) { @entries[real_path] = new } else { @entries.swap_remove(real_path) }
   @trail.touched.add(real_path)
 }

@@ -5,7 +5,7 @@ import faketree {
 }
 import random
 import ./model { Model, Trail, is_under }
-import ./model_faults { Script }
+import ./model_faults { Reach, Script }
 
 type Action =
   | read
@@ -270,15 +270,16 @@ fn Step.given_path(self, model: Model) -> Text {
 }
 
 // Returns the real paths where a step lands, given the model before it and what it would change.
-fn Step.reached(self, model: Model, trail: Trail) -> List<Text> {
-  if not trail.touched.is_empty() { return trail.touched.keys() }
+fn Step.reached(self, model: Model, trail: Trail) -> Reach {
+  if not trail.touched.is_empty() { return Reach { paths: trail.touched.keys() } }
   if is_by_handle(@action) {
+    if model.deleted_at(@handle) is some(path) { return Reach { paths: [path], is_deleted: true } }
     opened = model.handles[@handle] else panic("the step would succeed")
-    return [model.path_of(opened.file) else return []]
+    return Reach { paths: [model.path_of(opened.file) else panic("it isn't deleted")] }
   }
 
   follows_last = @action is not :read_link | :stat_no_follow | :rename
-  [model.destination(@path, follows_last) catch _ { return [] }]
+  Reach { paths: [model.destination(@path, follows_last) catch _ { return Reach { paths: [] } }] }
 }
 
 // Returns a tree and its model, after some steps and with a few entries made read-only.
@@ -357,5 +358,30 @@ test "a run agrees with the plain model after every call" (seed: Int) {
     expect_right_report(report, model, ledger)
     expect report.escapes.first_items(earlier.size) == earlier
     expect report.unused_faults == script.unused()
+  }
+}
+
+test "whatever happens to the tree, a script where a deleted file was strikes it" (seed: Int) {
+  var rng = random.new(seed), handles = List<Handle>()
+  var (tree, model) = random_tree(edit rng)
+  var run = tree.start(permitted: [], quota: 999)
+  for _ in 0..300 {
+    step = random_step(edit rng, model)
+    if is_by_handle(step.action) { continue }
+    _ = take_real_step(edit run, edit handles, step) catch _ { continue }
+    _ = take_model_step(edit model, step, 999)
+
+    for index in 0..handles.size {
+      names = (model.deleted_at(index) else continue).split('/').map(name => "{name}")
+      place = "/{names[1..1 + rng.below(names.size)].join("/")}"
+      calls = Action.all.filter(action => {
+        action is :read_at | :size | :close
+          or (is_by_handle(action) and model.handles[index]?.can_write == true)
+      })
+
+      call = Step { ..step, action: calls[rng.below(calls.size)], handle: index }
+      run.script(Fault { reason: :busy, operations: [call.operation()], path: place })
+      expect take_real_step(edit run, edit handles, call) fails Error { reason: :busy, .. }
+    }
   }
 }
