@@ -67,7 +67,7 @@ pub fn follow(store: Store, path: Str, last_link: LastLink = :follow) -> Route f
       at = known else fail :link_loop
     } else {
       targets[child] = none
-      links.push(path_to(store, Place { folder: at, name }))
+      links.push(store.path_to(Place { folder: at, name }))
       pending.push(:end_of_link(child))
       pending.append(steps_in_reverse(target))
       if target.starts_with("/") { at = root }
@@ -129,38 +129,13 @@ pub fn real_path(store: Store, id: NodeId) -> Text? {
     }
   }
 
-  if id == root { "/" } else { path_to(store, try store.node(id).place) }
-}
-
-// Returns the real path of a name, whether or not it's in use.
-pub fn path_to(store: Store, place: Place) -> Text {
-  claim every address: Address {
-    if store.leads_to(address.names, place) { result.bytes == spelled(address.names) }
-  }
-
-  var names: List<Str> = [place.name], at = place.folder
-  while store.node(at).place is some(above) {
-    invariant every address: Address {
-      if store.leads_to(address.names, place) {
-        names.size <= address.names.size
-          and store.entry(address.names[..address.names.size - names.size]) == at
-          and every i in 0..names.size { names[i] == address.names[address.names.size - 1 - i] }
-      }
-    }
-
-    decreases store.rank(at)
-
-    names.push(above.name)
-    at = above.folder
-  }
-
-  "/{names.reversed().join("/")}"
+  if id == root { "/" } else { store.path_to(try store.node(id).place) }
 }
 
 // Returns the real path that a path leads to, or would once its missing names had been made.
 pub fn destination(store: Store, path: Str, last_link: LastLink = :follow) -> Text fails Reason {
   match follow(store, path, last_link).end {
     :found(id) => real_path(store, id) else panic("what a path leads to isn't deleted")
-    :missing(gap) => ([path_to(store, gap.place)] + gap.names_below()).join("/")
+    :missing(gap) => ([store.path_to(gap.place)] + gap.names_below()).join("/")
   }
 }

@@ -1,5 +1,5 @@
 // Turns each request into the effect that it would have, without changing anything.
-import ./lookup { Slot, follow, path_to }
+import ./lookup { Slot, follow }
 import ./paths { Address, spelled }
 import ./reasons { Reason }
 import ./store { Addition, Content, Effect, NodeId, Opening, Place, Splice, Store }
@@ -18,7 +18,7 @@ pub fn touched_by(store: Store, effect: Effect) -> List<Text> {
 
   match effect {
     :add(addition) => {
-      var touched: List<Text> = [path_to(store, addition.place)]
+      var touched: List<Text> = [store.path_to(addition.place)]
       for at, name in addition.below {
         invariant touched.size == at + 1
         invariant every count, path in touched {
@@ -35,8 +35,8 @@ pub fn touched_by(store: Store, effect: Effect) -> List<Text> {
       touched
     }
     :splice(splice) => paths_of(store, splice.file)
-    :remove(ids) => ids.map(id => path_to(store, store.place_of(id)))
-    :move(id, to) => [path_to(store, store.place_of(id)), path_to(store, to)]
+    :remove(ids) => ids.map(id => store.path_to(store.place_of(id)))
+    :move(id, to) => [store.path_to(store.place_of(id)), store.path_to(to)]
     :leave(_) => []
   }
 }

@@ -5,7 +5,7 @@
 
 part addresses, footprints, ranks
 
-import ./paths { Address }
+import ./paths { Address, spelled }
 import ./reasons { Reason }
 
 pub type NodeId = distinct Int
@@ -178,6 +178,31 @@ pub fn Store.at(self, place: Place) -> NodeId? { entry_at(@nodes, place) }
 
 pub fn Store.place_of(self, id: NodeId) -> Place {
   @nodes[id].place else panic("the entry is neither the root nor deleted")
+}
+
+// Returns the real path of a name, whether or not it's in use.
+pub fn Store.path_to(self, place: Place) -> Text {
+  claim every address: Address {
+    if @leads_to(address.names, place) { result.bytes == spelled(address.names) }
+  }
+
+  var names: List<Str> = [place.name], at = place.folder
+  while @node(at).place is some(above) {
+    invariant every address: Address {
+      if @leads_to(address.names, place) {
+        names.size <= address.names.size
+          and @entry(address.names[..address.names.size - names.size]) == at
+          and every i in 0..names.size { names[i] == address.names[address.names.size - 1 - i] }
+      }
+    }
+
+    decreases @rank(at)
+
+    names.push(above.name)
+    at = above.folder
+  }
+
+  "/{names.reversed().join("/")}"
 }
 
 // Returns an entry and everything below it, with each folder after its contents.
