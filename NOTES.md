@@ -1,7 +1,7 @@
 # Notes
 
 ## Open questions
-- **Should a scripted error with a path strike a deleted file that's still open?** It doesn't, even if the path is "/", since the file is nowhere. The alternative is to match the path that the file last had.
+- **Should a script still strike a deleted file once the way to its place is gone?** A script's path is resolved at each call. So with a link /app/current to v1, a script at /app/current/log no longer leads to /app/v1/log after `remove_tree("/app")`, and one at /app/v1/log still does. The same goes for a ".." after a removed folder. The alternative is to remember where each script led when the file was deleted.
 - **Should a copy of `run.tree` keep the run's quota?** It does until a second run starts, along with the space of deleted files that were open, so `add_file` can be refused as `:full`. The alternative is that building a tree is never limited.
 
 ## Rules that must always hold
@@ -13,6 +13,7 @@
 6. A loop of links gives an error, and never a hang.
 7. The report lists exactly the paths that differ from the start, and exactly the handles that are still open.
 8. A run never takes a handle for one that was opened by a different path.
+9. Deleting an open file never hides it from a scripted error at the place where it was.
 
 ## Other rules
 - A relative path starts at the root. Names are case-sensitive and of any length. An empty path is `:missing`, and one with a zero byte is `:invalid`.
@@ -28,5 +29,6 @@
 - A change that goes straight outside, through no link, is an escape too, and so is rewriting a file there with the same bytes. Reading outside, opening a file there without changing it, and making a link that points there are not.
 - A rename is judged at both ends, and a moved folder's escape stands for all that's in it. A write by a handle is judged where its file is at that time, and one to a deleted file is never an escape.
 - A scripted error only counts and strikes calls that would otherwise have succeeded. It strikes `close` only if it lists that, and the handle then stays open.
+- For scripted errors, a deleted file is at the real path that it had when it was removed or replaced, whatever is moved or made afterward. A script at or above that path strikes it even if a file or a link has since taken one of the names on it.
 - A scripted error below a folder doesn't strike a rename of that folder.
 - A second run on an earlier run's tree starts with no open handles.

@@ -55,6 +55,8 @@ Paths are resolved as on Linux. A refused call fails with `Error { operation, pa
 | Script an error | `run.script(Fault { reason, operations, path, after, times })`, where each field is optional |
 | Judge the run | `run.report()`, which also prints |
 
+For a scripted error, a deleted file that's still open is at the real path that it had when it lost its name.
+
 The modes of `open` are `:read`, `:update`, `:open_or_create`, `:create` and `:create_new`. Look at a run's files through `run.tree`, which no scripted error strikes. `run.tree.start(…)` begins a second run where the first left off.
 
 | A report's | Lists |
@@ -75,7 +77,7 @@ The modes of `open` are `:read`, `:update`, `:open_or_create`, `:create` and `:c
 ## What's proved
 - **Refusals.** A refused call leaves the tree and its handles as they were, whether it was refused by a rule or by a script.
 - **Space.** `used_space` equals the bytes in the files that are still named or open, and is never over the quota that the run started with. `free_space` is the rest. Each name can be reached from the root.
-- **Open files.** An open file stays there until its last handle is closed, and only a call that writes can change its bytes, so deleting, moving or replacing it can't. With no error scripted, `read_at` then succeeds, and so does a write to a deleted file if the handle may write and the bytes fit. `read_at` returns the file's bytes, and `write_at`, `append` and `resize` leave just the bytes that they should, change no other file, and need a handle that may write. Which file `open` or `write` picks is only tested.
+- **Open files.** An open file stays there until its last handle is closed, and only a call that writes can change its bytes, so deleting, moving or replacing it can't. With no error scripted, `read_at` then succeeds, and so does a write to a deleted file if the handle may write and the bytes fit. `read_at` returns the file's bytes, and `write_at`, `append` and `resize` leave just the bytes that they should, change no other file, and need a handle that may write. Each deleted file has a last path, which never changes. That scripted errors strike it where it was is only tested, and so is which file `open` or `write` picks.
 - **Stray handles.** Each call that takes a handle gives `:closed` unless that handle is open in its run. No run takes a handle for one that was opened by another path, or that differs in whether it may write.
 - **Read-only entries.** Each keeps its name, its folder and what it holds, though that folder can be moved. That `make_read_only` marks its entry is only tested.
 - **Links.** Resolving a path always ends, whatever the links are. That a loop gives `:link_loop`, and that nothing else does, is only tested.
@@ -90,7 +92,7 @@ The proofs cover calls that return, and only resolving a path is proved to end. 
 ## What's only tested
 Besides what's named above: which calls are refused and why, where a path with links or dots leads, that a call on a path makes the change that it was asked for, which call a scripted error strikes, and how a report prints. Besides examples of each:
 - Each kind of call is tried for its name, its escape and its scripted errors (tests/every_call.tests).
-- Random runs, with up to three permitted paths and random scripted errors, are compared with a plain model after every call (tests/random_runs.tests). That covers each answer or error, the whole tree and the whole report, apart from the order of one call's escapes.
+- Random runs, with up to three permitted paths and random scripted errors, are compared with a plain model after every call (tests/random_runs.tests). That covers each answer or error, the whole tree and the whole report, apart from the order of one call's escapes. Other random runs script an error where each deleted file was, after every change.
 - About 45,000 random calls on paths are compared with a real Linux disk (test/against_linux.py). Where two errors apply to one call, or a file to be written has a slash after its name, it only asks that both refuse.
 - Trees with 200,000 files, handles or chained links, or 5,000 levels, take about two seconds each or less (test/large.stet).
 - Freed space gives its memory back, and a spent fault costs no time (tests/long_runs.tests). Each call does look at every fault that's still waiting, so script thousands of them as they're needed, and not all at once.

@@ -8,7 +8,7 @@ part tree, run, handles, judge, faults, report
 import ./core/changes
 import ./core/lookup { LastLink }
 import ./core/paths { Address, lies_in, spelled }
-import ./core/plans { Plan }
+import ./core/plans { Landing, Plan }
 import ./core/reasons
 import ./core/store {
   Content, Effect, NodeId, Opening, Store, differ_at, is_spliced, look_the_same,

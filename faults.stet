@@ -10,6 +10,7 @@ pub data Fault {
   operations: List<Operation> = [],
   // If there's a path, it only matches a call that lands at or below it, by whatever spelling.
   // Links in this path are resolved at the time of each call, so the run may be what makes them.
+  // A deleted file is at the real path that it last had, whatever is moved or made afterward.
   path: Text? = none,
   // The number of matching calls that succeed first.
   after: Size = 0,
@@ -34,13 +35,13 @@ type ScriptedFault { fault: Fault, passed: Size = 0, struck: Size = 0 }
 
 fn ScriptedFault.is_due(self) -> Bool { @passed >= @fault.after and @fault.times != 0 }
 
-// Fails if a fault strikes a call that lands at these real paths, and otherwise counts the call.
-fn Run.admit(edit self, call: Call, reached: [Text]) fails Error {
+// Fails if a fault strikes a call that lands there, and otherwise counts the call.
+fn Run.admit(edit self, call: Call, landing: Landing) fails Error {
   claim identical(@tree, old @tree) and identical(@judge, old @judge)
 
   var matching = List<Int>()
   for index, scripted in @faults {
-    if scripted.fault.matches(@tree.store, call.operation, reached) { matching.push(index) }
+    if scripted.fault.matches(@tree.store, call.operation, landing) { matching.push(index) }
   }
 
   if matching.first_where(index => @faults[index].is_due()) is some(due) {
@@ -53,14 +54,23 @@ fn Run.admit(edit self, call: Call, reached: [Text]) fails Error {
   for index in matching { @faults[index].passed += 1 }
 }
 
-fn Fault.matches(self, current: Store, operation: Operation, reached: [Text]) -> Bool {
+fn Fault.matches(self, current: Store, operation: Operation, landing: Landing) -> Bool {
   is_listed = if @operations.is_empty() { operation != :close } else { @operations.has(operation) }
   if not is_listed { return false }
   path = @path else return true
 
   // If the path is a link's, it stands for both the link and what that leads to.
   tops = reached_by_path(current, path, :keep) + reached_by_path(current, path, :follow)
-  tops.any(top => reached.any(real_path => paths.is_within(real_path, top)))
+  match landing {
+    :named(reached) => tops.any(top => reached.any(real_path => paths.is_within(real_path, top)))
+    :deleted(last_path) => {
+      if tops.any(top => paths.is_within(last_path, top)) { return true }
+
+      // A file or a link may have taken the name of the file, or of one of its folders.
+      top = lookup.destination(current, path, vacated: last_path) catch _ { return false }
+      paths.is_within(last_path, top)
+    }
+  }
 }
 
 // Returns the real path that a path leads to. There's none if it runs into a loop or a file.

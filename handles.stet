@@ -146,8 +146,8 @@ spec fn Run.may_write_deleted(self, handle: Handle, size: Int) -> Bool {
 // Returns a handle's file, for an operation that doesn't write to it.
 fn Run.use_handle(edit self, operation: Operation, handle: Handle) -> NodeId fails Error {
   opening = @opening(operation, handle)
-  reached = plans.reached_by(@tree.store, :leave(opening.file))
-  @admit(Call { operation, path: opening.path }, reached)
+  landing = plans.landing_of(@tree.store, :leave(opening.file))
+  @admit(Call { operation, path: opening.path }, landing)
   opening.file
 }
 

@@ -141,6 +141,7 @@ pub fn Run.make_link(edit self, path: Str, target: Str) fails Error {
     fail call.error(reason)
   }
 
+  prove plan.effect is :add(_)
   @perform(call, plan)
 }
 
@@ -171,7 +172,7 @@ pub fn Run.rename(edit self, from: Str, to: Str) fails Error {
 }
 
 fn Run.look(edit self, call: Call, last_link: LastLink) fails Error {
-  @admit(call, reached_by_path(@tree.store, call.path, last_link))
+  @admit(call, :named(reached_by_path(@tree.store, call.path, last_link)))
 }
 
 // Every change to the tree's entries goes through here.
@@ -186,7 +187,7 @@ fn Run.perform(edit self, call: Call, take plan: Plan) fails Error {
 
   Plan { effect, links } = take plan
   if @tree.store.refusal(effect) is some(reason) { fail call.error(reason) }
-  @admit(call, plans.reached_by(@tree.store, effect))
+  @admit(call, plans.landing_of(@tree.store, effect))
   @judge.observe(call, links, plans.touched_by(@tree.store, effect))
   @tree.store.apply(effect)
   prove every address: Address {

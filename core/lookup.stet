@@ -24,8 +24,10 @@ pub type LastLink = follow | keep
 
 type Step = name(Str) | end_of_link(NodeId)
 
-// A relative path starts at the root, as an absolute one does.
-pub fn follow(store: Store, path: Str, last_link: LastLink = :follow) -> Route fails Reason {
+// A relative path starts at the root, as an absolute one does. If there's a real path `vacated`,
+// any file or link at or above it is taken to be missing.
+pub fn follow(store: Store, path: Str, last_link: LastLink = :follow, vacated: Str? = none) -> Route
+    fails Reason {
   claim terminates
 
   if path.is_empty() { fail :missing }
@@ -57,6 +59,12 @@ pub fn follow(store: Store, path: Str, last_link: LastLink = :follow) -> Route f
 
     child = folder.children.get(name)
       else return Route { end: :missing(gap_at(at, name, pending)), links }
+    if vacated is some(real_path)
+        and store.node(child).content is not :folder
+        and paths.is_within(real_path, store.path_to(Place { folder: at, name })) {
+      return Route { end: :missing(gap_at(at, name, pending)), links }
+    }
+
     :link(target) = store.node(child).content else {
       at = child
       continue
@@ -133,8 +141,13 @@ pub fn real_path(store: Store, id: NodeId) -> Text? {
 }
 
 // Returns the real path that a path leads to, or would once its missing names had been made.
-pub fn destination(store: Store, path: Str, last_link: LastLink = :follow) -> Text fails Reason {
-  match follow(store, path, last_link).end {
+pub fn destination(
+  store: Store,
+  path: Str,
+  last_link: LastLink = :follow,
+  vacated: Str? = none,
+) -> Text fails Reason {
+  match follow(store, path, last_link, vacated).end {
     :found(id) => real_path(store, id) else panic("what a path leads to isn't deleted")
     :missing(gap) => ([store.path_to(gap.place)] + gap.names_below()).join("/")
   }

@@ -41,9 +41,21 @@ pub fn touched_by(store: Store, effect: Effect) -> List<Text> {
   }
 }
 
-// Returns the real paths that an effect is about, whether or not it changes them.
-pub fn reached_by(store: Store, effect: Effect) -> List<Text> {
-  if effect is :leave(id) { paths_of(store, id) } else { touched_by(store, effect) }
+// Where a call lands: at some real paths, or on a deleted file, at the one that it last had.
+pub type Landing = named(List<Text>) | deleted(Text)
+
+// Returns where an effect lands, whether or not it changes anything there.
+pub fn landing_of(store: Store, effect: Effect) -> Landing {
+  match effect {
+    :leave(id) | :splice(Splice { file: id, .. }) => {
+      if store.node(id).last_path is some(path) {
+        :deleted(path)
+      } else {
+        :named(paths_of(store, id))
+      }
+    }
+    :add(_) | :remove(_) | :move(_, _) => :named(touched_by(store, effect))
+  }
 }
 
 fn paths_of(store: Store, id: NodeId) -> List<Text> {

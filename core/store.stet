@@ -38,6 +38,8 @@ pub fn Content.size(self) -> Size {
 pub data Node {
   content: Content,
   place: Place?,
+  // The real path that a deleted file had when it lost its name.
+  last_path: Text? = none,
   children: Map<Text, NodeId> = Map(),
   is_read_only: Bool = false,
   open_count: Size = 0,
@@ -121,6 +123,11 @@ pub type Store {
     if node.is_read_only { id == root or node.place is not none }
   }
   claim every method { keeps_read_only(old @nodes, @nodes) }
+  // Just the deleted files have a last path, and it never changes.
+  claim every id, node in @nodes {
+    (node.last_path is not none) == (id != root and node.place is none)
+  }
+  claim every method { keeps_last_paths(old @nodes, @nodes) }
 
 // Each read-only entry still has the same name in the same folder, and holds the same things.
 spec fn keeps_read_only(before: Map<NodeId, Node>, after: Map<NodeId, Node>) -> Bool {
@@ -137,6 +144,12 @@ spec fn keeps_read_only(before: Map<NodeId, Node>, after: Map<NodeId, Node>) -> 
 
 pub spec fn Store.keeps_read_only_of(self, earlier: Store) -> Bool {
   keeps_read_only(earlier.nodes, @nodes)
+}
+
+spec fn keeps_last_paths(before: Map<NodeId, Node>, after: Map<NodeId, Node>) -> Bool {
+  every id, was in before {
+    if was.last_path is not none and after.get(id) is some(now) { now.last_path == was.last_path }
+  }
 }
 
 spec fn keeps_open_files(before: Map<NodeId, Node>, after: Map<NodeId, Node>) -> Bool {
@@ -326,6 +339,7 @@ fn Store.remove(edit self, ids: List<NodeId>) {
     invariant keeps_read_only(old @nodes, @nodes)
     invariant keeps_open_files(old @nodes, @nodes)
     invariant keeps_looks(old @nodes, @nodes)
+    invariant keeps_last_paths(old @nodes, @nodes)
     invariant stays_within(:remove(ids), old self, self)
 
     @unlink(id)
@@ -360,6 +374,7 @@ fn Store.add(edit self, take addition: Addition) {
     invariant keeps_read_only(old @nodes, @nodes)
     invariant keeps_open_files(old @nodes, @nodes)
     invariant keeps_looks(old @nodes, @nodes) and every id, _ in old @nodes { @nodes.has(id) }
+    invariant keeps_last_paths(old @nodes, @nodes)
     invariant stays_within(:add(old addition), old self, self)
     invariant every address: Address {
       if @leads_to(address.names, next) {
@@ -437,6 +452,14 @@ fn Store.unlink(edit self, id: NodeId) {
   require @nodes[id].children.is_empty()
   proved require not @is_pinned(id)
   claim relinks_only(old @nodes, @nodes, (old self).place(id), (old self).place(id))
+  claim every address: Address {
+    if (old self).place(id) is some(lost)
+        and (old self).leads_to(address.names, lost)
+        and @nodes.has(id) {
+      @nodes[id].last_path is some(path) and path.bytes == spelled(address.names)
+    }
+  }
+
   claim keeps_open_files(old @nodes, @nodes) and keeps_looks(old @nodes, @nodes)
   claim every address: Address {
     entry_by(@nodes, address.names)
@@ -451,9 +474,16 @@ fn Store.unlink(edit self, id: NodeId) {
   }
 
   place = @place_of(id)
+  last_path: Text? = if @nodes[id].open_count > 0 { @path_to(place) } else { none }
   @nodes[place.folder].children.swap_remove(place.name)
-  @nodes[id].place = none
+  edit node = @nodes[id]
+  node.place = none
+  node.last_path = last_path
   free_if_unused(edit @nodes, edit @used, id)
+  prove relinks_only(old @nodes, @nodes, place, place)
+  prove every other, now in @nodes {
+    other == id or ((old @nodes).get(other) is some(was) and now.place == was.place)
+  }
 }
 
 fn free_if_unused(edit nodes: Map<NodeId, Node>, edit used: Size, id: NodeId) {

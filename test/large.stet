@@ -34,6 +34,19 @@ fn many_handles(count: Size) {
   confirm(run.report().is_clean())
 }
 
+fn many_deleted_files(count: Size) {
+  var tree = Tree.new()
+  for n in 0..count { tree.add_file("/app/old/{n}", "data") }
+  var run = start(tree)
+  handles = List.filled_by(count, n => run.open("/app/old/{n}", :update))
+  run.remove_tree("/app")
+  run.write("/app", "")
+  run.script(Fault { path: "/app/old", after: count - 1 })
+  for handle in handles[1..] { run.append(handle, "x") }
+  run.append(handles[0], "x") catch error { return confirm(error.reason == :device_error) }
+  confirm(false)
+}
+
 fn many_appends(count: Size) {
   var run = start(Tree.new())
   log = run.open("/log", :create)
@@ -81,6 +94,7 @@ fn timed(title: Str, work: fn() fails faketree.Error) {
 fn main() {
   timed("200,000 files", () => many_files(200_000))
   timed("200,000 open handles", () => many_handles(200_000))
+  timed("200,000 deleted files", () => many_deleted_files(200_000))
   timed("1,000,000 appends", () => many_appends(1_000_000))
   timed("1,000,000 cuts", () => many_cuts(1_000_000))
   timed("5,000 levels of folders", () => deep_folders(5000))

@@ -68,6 +68,17 @@ test "a file or a link in its folder's place doesn't hide a deleted file" {
   expect run.append(log, "!") fails Error { reason: :busy, .. }
 }
 
+test "a script's links are resolved at each call, for a deleted file too" {
+  var run = start()
+  log = run.open("/app/log", :update)
+  run.script(Fault { operations: [:append], path: "/app/log" })
+  run.remove("/app/log")
+  run.remove("/app")
+  run.append(log, "!")
+  run.make_link("/app", "real")
+  expect run.append(log, "!") fails Error { reason: :device_error, .. }
+}
+
 test "a write to a deleted file still isn't an escape" {
   var run = start("/tmp")
   file = run.open("/etc/x", :update)
