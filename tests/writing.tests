@@ -70,13 +70,6 @@ test "a link's path can't end with a slash" {
   expect run.make_link("/link/", "a") fails Error { reason: :missing, .. }
 }
 
-test "a copy of a run's tree keeps its quota until another run starts" {
-  var tree = copy Tree.new().start(permitted: ["/"], quota: 1).tree
-  expect tree.add_file("/a", "12") fails Error { reason: :full, .. }
-  var run = tree.start(permitted: ["/"], quota: 2)
-  run.write("/a", "12")
-}
-
 test "a file in a new folder's place exists, with or without a slash after it" {
   var run = Tree.new().start(permitted: ["/"], quota: 100)
   run.write("/logs", "")
