@@ -5,6 +5,8 @@ pub type Tree { store: Store }
   claim every method {
     if fails { identical(self, old self) }
   }
+  // Building a tree is never refused for space, wherever the tree came from.
+  claim every method except [start] { never fails Error { reason: :full, .. } }
 
 // Returns a tree that has only its root folder, "/".
 pub fn Tree.new() -> Tree { Tree { store: Store.new() } }

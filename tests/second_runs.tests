@@ -28,3 +28,30 @@ test "a deleted file that a run left open doesn't limit its tree, or the next ru
   second = tree.start(permitted: ["/"], quota: 5)
   expect second.tree.used_space() == 5 and second.report().open_handles.is_empty()
 }
+
+type Amount = Int where 0 <= it <= 20
+
+test "a second run's space depends only on its own quota, and on the named files" (
+  installed: Amount,
+  deleted: Amount,
+  spare: Amount,
+  added: Amount,
+  room: Amount,
+) {
+  var first = Tree.new().start(permitted: ["/"], quota: installed + deleted + spare)
+  first.write("/tool", "x".repeat(installed))
+  first.resize(first.open("/temp", :create), deleted)
+  first.remove("/temp")
+
+  var tree = copy first.tree
+  tree.add_file("/home/notes", "x".repeat(added))
+  named = installed + added
+  if named > 0 {
+    expect tree.start(permitted: ["/"], quota: named - 1) fails Error { reason: :full, .. }
+  }
+
+  var second = tree.start(permitted: ["/"], quota: named + room)
+  expect second.write("/more", "x".repeat(room + 1)) fails Error { reason: :full, .. }
+  second.write("/more", "x".repeat(room))
+  expect second.free_space() == 0 and first.free_space() == spare
+}
