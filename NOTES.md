@@ -2,11 +2,10 @@
 
 ## Open questions
 - **Should a script still strike a deleted file once the way to its place is gone?** A script's path is resolved at each call. So with a link /app/current to v1, a script at /app/current/log no longer leads to /app/v1/log after `remove_tree("/app")`, and one at /app/v1/log still does. The same goes for a ".." after a removed folder. The alternative is to remember where each script led when the file was deleted.
-- **Should a copy of `run.tree` keep the run's quota?** It does until a second run starts, along with the space of deleted files that were open, so `add_file` can be refused as `:full`. The alternative is that building a tree is never limited.
 
 ## Rules that must always hold
-1. A refused operation leaves the tree unchanged.
-2. Used space equals the bytes in files that are still named or open, and is never over the quota.
+1. A refused call changes nothing.
+2. Used space equals the bytes in files that are still named or open, and a run's is never over its quota.
 3. A deleted file can still be read and written until its last handle is closed.
 4. A read-only entry is never changed.
 5. A write is judged by where it lands after links are resolved, and nothing outside the permitted folders changes without the report saying so.
@@ -31,4 +30,4 @@
 - A scripted error only counts and strikes calls that would otherwise have succeeded. It strikes `close` only if it lists that, and the handle then stays open.
 - For scripted errors, a deleted file is at the real path that it had when it was removed or replaced, whatever is moved or made afterward. A script at or above that path strikes it even if a file or a link has since taken one of the names on it.
 - A scripted error below a folder doesn't strike a rename of that folder.
-- A second run on an earlier run's tree starts with no open handles.
+- A second run on an earlier run's tree starts with no open handles. Until it starts, a copy of that tree still counts the deleted files that were open in `used_space`.

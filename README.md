@@ -57,7 +57,7 @@ Paths are resolved as on Linux. A refused call fails with `Error { operation, pa
 
 For a scripted error, a deleted file that's still open is at the real path that it had when it lost its name.
 
-The modes of `open` are `:read`, `:update`, `:open_or_create`, `:create` and `:create_new`. Look at a run's files through `run.tree`, which no scripted error strikes. `run.tree.start(…)` begins a second run where the first left off.
+The modes of `open` are `:read`, `:update`, `:open_or_create`, `:create` and `:create_new`. Look at a run's files through `run.tree`, which no scripted error strikes. `run.tree.start(…)` begins a second run where the first left off. To add to the tree in between, copy it. A quota belongs to its run, so only the next `start` checks those bytes, against its own.
 
 | A report's | Lists |
 |-|-|
@@ -76,7 +76,7 @@ The modes of `open` are `:read`, `:update`, `:open_or_create`, `:create` and `:c
 
 ## What's proved
 - **Refusals.** A refused call leaves the tree and its handles as they were, whether it was refused by a rule or by a script.
-- **Space.** `used_space` equals the bytes in the files that are still named or open, and is never over the quota that the run started with. `free_space` is the rest. Each name can be reached from the root.
+- **Space.** `used_space` equals the bytes in the files that are still named or open, and a run's is never over the quota that it started with. `free_space` is the rest. Building a tree is never refused for space. That `start` accepts each tree that fits is only tested. Each name can be reached from the root.
 - **Open files.** An open file stays there until its last handle is closed, and only a call that writes can change its bytes, so deleting, moving or replacing it can't. With no error scripted, `read_at` then succeeds, and so does a write to a deleted file if the handle may write and the bytes fit. `read_at` returns the file's bytes, and `write_at`, `append` and `resize` leave just the bytes that they should, change no other file, and need a handle that may write. Each deleted file has a last path, which never changes. That scripted errors strike it where it was is only tested, and so is which file `open` or `write` picks.
 - **Stray handles.** Each call that takes a handle gives `:closed` unless that handle is open in its run. No run takes a handle for one that was opened by another path, or that differs in whether it may write.
 - **Read-only entries.** Each keeps its name, its folder and what it holds, though that folder can be moved. That `make_read_only` marks its entry is only tested.

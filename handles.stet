@@ -139,7 +139,7 @@ spec fn Run.may_write_deleted(self, handle: Handle, size: Int) -> Bool {
   @tree.store.handles.get(handle) is some(opening)
     and opening.can_write
     and @tree.store.is_deleted(opening.file)
-    and size - @bytes_behind(handle).size <= @tree.store.quota - @tree.store.used
+    and size - @bytes_behind(handle).size <= @quota - @tree.store.used
     and @faults.is_empty()
 }
 

@@ -6,9 +6,11 @@ part of faketree
 pub unique type Run {
   pub readonly tree: Tree,
   tree_at_start: Tree,
+  quota: Size,
   judge: Judge,
   faults: List<ScriptedFault> = [],
 }
+  claim @tree.store.used <= @quota
   // A refused operation leaves the tree unchanged.
   claim every method {
     if fails {
@@ -25,7 +27,7 @@ pub unique type Run {
   claim every method { @judge.extends(old @judge) }
   // What a run is measured against, its quota and its read-only entries all stay as they began.
   claim every method { identical(@tree_at_start, old @tree_at_start) }
-  claim every method { @tree.store.quota == old @tree.store.quota }
+  claim every method { @quota == old @quota }
   claim every method { @tree.store.keeps_read_only_of(old @tree.store) }
   // A handle is open from its `open` to its `close`, whatever else is called.
   claim every method except [open, close] {
@@ -52,7 +54,7 @@ pub fn Tree.start(self, permitted: [Str], quota: Size) -> Run fails Error {
   claim if succeeds { look_the_same(@store, result.tree.store) }
   claim if succeeds { identical(result.tree_at_start, result.tree) }
   claim if succeeds {
-    result.tree.store.handles.is_empty() and result.tree.store.quota == quota
+    result.tree.store.handles.is_empty() and result.quota == quota
   }
 
   claim if succeeds { result.judge.escapes.is_empty() }
@@ -67,15 +69,15 @@ pub fn Tree.start(self, permitted: [Str], quota: Size) -> Run fails Error {
     tree.store.close(handle)
   }
 
-  tree.store.set_quota(quota) catch reason { fail Error { operation: :start, path: "/", reason } }
-  Run { tree, tree_at_start: tree, judge: Judge.new(tree.store, permitted) }
+  if tree.store.used > quota { fail Error { operation: :start, path: "/", reason: :full } }
+  Run { tree, tree_at_start: tree, quota, judge: Judge.new(tree.store, permitted) }
 }
 
 // Returns the number of bytes that are left of the quota.
 pub fn Run.free_space(self) -> Size {
-  claim result + @tree.store.bytes_in_files() == @tree.store.quota
+  claim result + @tree.store.bytes_in_files() == @quota
 
-  @tree.store.quota - @tree.store.used
+  @quota - @tree.store.used
 }
 
 // These six answer as Tree's methods do, except that a scripted fault can strike them.
@@ -187,6 +189,7 @@ fn Run.perform(edit self, call: Call, take plan: Plan) fails Error {
 
   Plan { effect, links } = take plan
   if @tree.store.refusal(effect) is some(reason) { fail call.error(reason) }
+  if @tree.store.space_for(effect) > @free_space() { fail call.error(:full) }
   @admit(call, plans.landing_of(@tree.store, effect))
   @judge.observe(call, links, plans.touched_by(@tree.store, effect))
   @tree.store.apply(effect)

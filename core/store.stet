@@ -22,9 +22,6 @@ Handle is Shown {
 
 pub const root = NodeId(0)
 
-// The largest Size.
-const no_quota = 1 << 56
-
 // A name in a folder, which needn't be in use.
 pub data Place { folder: NodeId, name: Text } where paths.is_name(name)
 
@@ -82,7 +79,6 @@ pub type Store {
   pub readonly handles: Map<Handle, Opening> = Map(),
   next_handle: Int = 1,
   pub readonly used: Size,
-  pub readonly quota: Size,
   ranks: ProofOnly<List<Rank>> = proof_only([Rank { value: 0 }]),
 }
   // Used space is the bytes in the files that are kept, and those are the named and the open ones.
@@ -94,7 +90,6 @@ pub type Store {
   claim every _, opening in @handles {
     @nodes.get(opening.file) is some(node) and node.content is :file(_)
   }
-  claim @used <= @quota
   claim @nodes.get(root) is some(top) and top.content is :folder and top.place is none
   // No id or handle is given out twice.
   claim every id, _ in @nodes { 0 <= Int(id) < @next_id }
@@ -167,14 +162,7 @@ fn entry_at(nodes: Map<NodeId, Node>, place: Place) -> NodeId? {
 pub fn Store.new() -> Store {
   var nodes = Map<NodeId, Node>()
   nodes[root] = Node { content: :folder, place: none }
-  Store { nodes, next_id: 1, used: 0, quota: no_quota }
-}
-
-pub fn Store.set_quota(edit self, quota: Size) fails Reason {
-  claim look_the_same(old self, self)
-
-  if @used > quota { fail :full }
-  @quota = quota
+  Store { nodes, next_id: 1, used: 0 }
 }
 
 pub fn Store.make_read_only(edit self, id: NodeId) {
@@ -249,8 +237,7 @@ fn Store.is_within(self, id: NodeId, top: NodeId) -> Bool {
 // and says `:missing` for an unknown id, which only a bug in a plan could give it.
 pub fn Store.refusal(self, effect: Effect) -> Reason? {
   match effect {
-    :add(addition) =>
-      @refusal_to_name(addition.place) else @refusal_to_grow(addition.content.size())
+    :add(addition) => @refusal_to_name(addition.place)
     :splice(splice) => @refusal_to_splice(splice)
     :remove(ids) => if ids.any(id => @is_pinned(id)) { :read_only } else { none }
     :move(id, to) => @refusal_to_move(id, to)
@@ -280,15 +267,10 @@ fn Store.refusal_to_move(self, id: NodeId, to: Place) -> Reason? {
   if target.children.is_empty() { none } else { :not_empty }
 }
 
-fn Store.refusal_to_grow(self, extra: Int) -> Reason? {
-  if extra > @quota - @used { :full } else { none }
-}
-
 fn Store.refusal_to_splice(self, splice: Splice) -> Reason? {
   node = @nodes.get(splice.file) else return :missing
-  :file(bytes) = node.content else return :is_folder
-  if node.is_read_only { return :read_only }
-  @refusal_to_grow(splice.size - bytes.size)
+  if node.content is not :file(_) { return :is_folder }
+  if node.is_read_only { :read_only } else { none }
 }
 
 fn Store.refusal_to_name(self, place: Place) -> Reason? {
@@ -298,8 +280,20 @@ fn Store.refusal_to_name(self, place: Place) -> Reason? {
   if folder.is_read_only { :read_only } else { none }
 }
 
+// Returns the free space that an effect needs. Whether there's that much is for a run to say.
+pub fn Store.space_for(self, effect: Effect) -> Size {
+  proved require @refusal(effect) is none
+
+  match effect {
+    :add(addition) => addition.content.size()
+    :splice(splice) => max(splice.size - @bytes_of(splice.file).size, 0)
+    :remove(_) | :move(_, _) | :leave(_) => 0
+  }
+}
+
 pub fn Store.apply(edit self, take effect: Effect) {
   proved require @refusal(effect) is none
+  claim @used <= old @used + (old self).space_for(old effect)
 
   // An open file keeps its handles and its bytes, even if it's deleted, moved or replaced.
   claim identical(@handles, old @handles)
@@ -331,11 +325,13 @@ pub fn Store.apply(edit self, take effect: Effect) {
 
 fn Store.remove(edit self, ids: List<NodeId>) {
   proved require every id in ids { not @is_pinned(id) }
+  claim @used <= old @used
   claim keeps_open_files(old @nodes, @nodes) and keeps_looks(old @nodes, @nodes)
   claim stays_within(:remove(ids), old self, self)
 
   for id in ids {
     invariant every other in ids { not @is_pinned(other) }
+    invariant @used <= old @used
     invariant keeps_read_only(old @nodes, @nodes)
     invariant keeps_open_files(old @nodes, @nodes)
     invariant keeps_looks(old @nodes, @nodes)
@@ -348,6 +344,7 @@ fn Store.remove(edit self, ids: List<NodeId>) {
 
 fn Store.move(edit self, id: NodeId, to: Place) {
   proved require @refusal_to_move(id, to) is none
+  claim @used <= old @used
   claim keeps_open_files(old @nodes, @nodes) and keeps_looks(old @nodes, @nodes)
   claim stays_within(:move(id, to), old self, self)
 
@@ -363,14 +360,14 @@ fn Store.move(edit self, id: NodeId, to: Place) {
 
 fn Store.add(edit self, take addition: Addition) {
   proved require @refusal_to_name(addition.place) is none
-  proved require @refusal_to_grow(addition.content.size()) is none
+  claim @used == old @used + (old addition).content.size()
   claim keeps_open_files(old @nodes, @nodes) and keeps_looks(old @nodes, @nodes)
   claim stays_within(:add(old addition), old self, self)
 
   Addition { place, below, content } = take addition
   var next = place
   for count, name in below {
-    invariant @refusal_to_name(next) is none
+    invariant @refusal_to_name(next) is none and @used == old @used
     invariant keeps_read_only(old @nodes, @nodes)
     invariant keeps_open_files(old @nodes, @nodes)
     invariant keeps_looks(old @nodes, @nodes) and every id, _ in old @nodes { @nodes.has(id) }
@@ -401,7 +398,7 @@ fn Store.add(edit self, take addition: Addition) {
 }
 
 fn Store.insert(edit self, place: Place, take content: Content) -> NodeId {
-  proved require @refusal_to_name(place) is none and @refusal_to_grow(content.size()) is none
+  proved require @refusal_to_name(place) is none
   claim every address: Address {
     entry_by(@nodes, address.names)
       == if ends_at(old @nodes, address.names, place) {
