@@ -1,10 +1,10 @@
 # Notes
 
 ## Open questions
-- **Should a script still strike a deleted file once the way to its place is gone?** A script's path is resolved at each call. So with a link /app/current to v1, a script at /app/current/log no longer leads to /app/v1/log after `remove_tree("/app")`, and one at /app/v1/log still does. The same goes for a ".." after a removed folder. The alternative is to remember where each script led when the file was deleted.
+None.
 
 ## Rules that must always hold
-1. A refused call changes nothing.
+1. A refused call changes nothing and saves nothing, though it may be the one that cuts the power.
 2. Used space equals the bytes in files that are still named or open, and a run's is never over its quota.
 3. A deleted file can still be read and written until its last handle is closed.
 4. A read-only entry is never changed.
@@ -13,6 +13,10 @@
 7. The report lists exactly the paths that differ from the start, and exactly the handles that are still open.
 8. A run never takes a handle for one that was opened by a different path.
 9. Deleting an open file never hides it from a scripted error at the place where it was.
+10. A file whose name and bytes were saved, and that hasn't been written, moved or deleted since, is whole and in its place in all six outcomes.
+11. Outside the permitted folders, no outcome differs from the start, except at or below an escape.
+12. Once the power is cut, every call that can be refused gives `:power_cut`, and no script counts or strikes it.
+13. A sync changes nothing that a run can read, and only a sync saves anything. So a run with no sync or power cut gets the answers that it would if there were no disk.
 
 ## Other rules
 - A relative path starts at the root. Names are case-sensitive and of any length. An empty path is `:missing`, and one with a zero byte is `:invalid`.
@@ -29,5 +33,11 @@
 - A rename is judged at both ends, and a moved folder's escape stands for all that's in it. A write by a handle is judged where its file is at that time, and one to a deleted file is never an escape.
 - A scripted error only counts and strikes calls that would otherwise have succeeded. It strikes `close` only if it lists that, and the handle then stays open.
 - For scripted errors, a deleted file is at the real path that it had when it was removed or replaced, whatever is moved or made afterward. A script at or above that path strikes it even if a file or a link has since taken one of the names on it.
+- A script's path is resolved at each call, so it stops matching once a link on it is gone, or a folder before a "..". That holds for a deleted file too, which a script at its real path still strikes.
 - A scripted error below a folder doesn't strike a rename of that folder.
 - A second run on an earlier run's tree starts with no open handles. Until it starts, a copy of that tree still counts the deleted files that were open in `used_space`.
+- A folder has changed once it has gained, lost or replaced an entry, even if that was undone. Making a folder or moving it changes the folders that hold it, and not the folder itself. Renaming an entry to its own name changes none.
+- Moving a folder moves the files in it. So until names are saved, a synced file in it is at its old path in the first three outcomes.
+- A power cut is scripted like any other error, so it only strikes a call that would have succeeded, and `close` only if it lists that.
+- After a cut, an error has the path that it would have had for any other reason, which for a closed handle is like "handle 1". `script` and `free_space` still work.
+- An outcome may hold more than its run's quota, since deleted files come back.
