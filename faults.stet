@@ -4,6 +4,7 @@ part of faketree
 // An error to give to some of a run's calls. It only matches a call that would otherwise have
 // succeeded, and the call that it strikes changes nothing.
 pub data Fault {
+  // Once `:power_cut` has struck, every later call gives it too, and no fault counts those calls.
   reason: Reason = :device_error,
   // If none are listed, it matches all but `close`. Striking that leaves the handle open, so a run
   // would be blamed for a leak that it couldn't help.
@@ -48,6 +49,7 @@ fn Run.admit(edit self, call: Call, landing: Landing) fails Error {
     reason = @faults[due].fault.reason
     @faults[due].struck += 1
     if @faults[due].struck == @faults[due].fault.times { _ = @faults.remove(due) }
+    if reason == :power_cut { @power_cut = call.error(reason) }
     fail call.error(reason)
   }
 

@@ -31,7 +31,7 @@ pub fn Run.open(edit self, path: Str, mode: OpenMode = :read) -> Handle fails Er
     }
   }
 
-  call = Call { operation: :open, path }
+  call = @begin(:open, path)
   (plan, place) = plans.open(@tree.store, path, mode) catch reason { fail call.error(reason) }
   @perform(call, plan)
   file = @tree.store.at(place) else panic("the file was there, or has just been made")
@@ -42,10 +42,10 @@ pub fn Run.open(edit self, path: Str, mode: OpenMode = :read) -> Handle fails Er
 pub fn Run.read_at(edit self, handle: Handle, at: Size, count: Size) -> List<u8> fails Error {
   spec held = (old self).bytes_behind(handle)
 
-  claim if not (old @tree.store.handles).has(handle) { fails Error { reason: :closed, .. } }
+  claim if (old self).is_stray(handle) { fails Error { reason: :closed, .. } }
 
   // Only a scripted fault keeps an open file from being read, whether or not it has a name.
-  claim if (old @tree.store.handles).has(handle) and (old @faults).is_empty() { succeeds }
+  claim if (old @tree.store.handles).has(handle) and (old self).is_fault_free() { succeeds }
   claim if succeeds {
     result == held[min(at, held.size)..min(at + count, held.size)]
   }
@@ -57,7 +57,7 @@ pub fn Run.read_at(edit self, handle: Handle, at: Size, count: Size) -> List<u8>
 }
 
 pub fn Run.size(edit self, handle: Handle) -> Size fails Error {
-  claim if not (old @tree.store.handles).has(handle) { fails Error { reason: :closed, .. } }
+  claim if (old self).is_stray(handle) { fails Error { reason: :closed, .. } }
 
   file = @use_handle(:size, handle)
   @tree.store.bytes_of(file).size
@@ -69,7 +69,7 @@ pub fn Run.write_at(edit self, handle: Handle, at: Size, bytes: [u8]) fails Erro
   spec held = (old self).bytes_behind(handle)
   spec size = if bytes.is_empty() { held.size } else { max(held.size, at + bytes.size) }
 
-  claim if not (old @tree.store.handles).has(handle) { fails Error { reason: :closed, .. } }
+  claim if (old self).is_stray(handle) { fails Error { reason: :closed, .. } }
   claim if (old self).may_write_deleted(handle, size) { succeeds }
   claim if succeeds { @wrote_only_by(handle, old @tree) }
   claim if succeeds { is_spliced(held, @bytes_behind(handle), size, at, bytes) }
@@ -81,7 +81,7 @@ pub fn Run.write_at(edit self, handle: Handle, at: Size, bytes: [u8]) fails Erro
 pub fn Run.append(edit self, handle: Handle, bytes: [u8]) fails Error {
   spec held = (old self).bytes_behind(handle)
 
-  claim if not (old @tree.store.handles).has(handle) { fails Error { reason: :closed, .. } }
+  claim if (old self).is_stray(handle) { fails Error { reason: :closed, .. } }
   claim if (old self).may_write_deleted(handle, held.size + bytes.size) { succeeds }
   claim if succeeds { @wrote_only_by(handle, old @tree) }
   claim if succeeds { @bytes_behind(handle) == held + bytes }
@@ -92,7 +92,7 @@ pub fn Run.append(edit self, handle: Handle, bytes: [u8]) fails Error {
 
 // Cuts a file short, or pads it with zeros.
 pub fn Run.resize(edit self, handle: Handle, size: Size) fails Error {
-  claim if not (old @tree.store.handles).has(handle) { fails Error { reason: :closed, .. } }
+  claim if (old self).is_stray(handle) { fails Error { reason: :closed, .. } }
   claim if (old self).may_write_deleted(handle, size) { succeeds }
   claim if succeeds { @wrote_only_by(handle, old @tree) }
   claim if succeeds {
@@ -107,7 +107,7 @@ pub fn Run.resize(edit self, handle: Handle, size: Size) fails Error {
 // Closing a deleted file's last handle frees its space. If a scripted fault strikes, the handle
 // stays open, since a refused operation changes nothing.
 pub fn Run.close(edit self, handle: Handle) fails Error {
-  claim if not (old @tree.store.handles).has(handle) { fails Error { reason: :closed, .. } }
+  claim if (old self).is_stray(handle) { fails Error { reason: :closed, .. } }
   claim if succeeds { not @tree.store.handles.has(handle) }
   claim every other: Handle {
     other == handle or @tree.store.handles.get(other) == (old @tree.store.handles).get(other)
@@ -116,6 +116,14 @@ pub fn Run.close(edit self, handle: Handle) fails Error {
   _ = @use_handle(:close, handle)
   @tree.store.close(handle)
 }
+
+// Whether a handle isn't open in this run, and there's no power cut to refuse it first.
+spec fn Run.is_stray(self, handle: Handle) -> Bool {
+  not @tree.store.handles.has(handle) and @power_cut is none
+}
+
+// Whether no fault is scripted, and none has cut the power.
+spec fn Run.is_fault_free(self) -> Bool { @faults.is_empty() and @power_cut is none }
 
 // The bytes of a handle's file.
 spec fn Run.bytes_behind(self, handle: Handle) -> [u8] {
@@ -140,7 +148,7 @@ spec fn Run.may_write_deleted(self, handle: Handle, size: Int) -> Bool {
     and opening.can_write
     and @tree.store.is_deleted(opening.file)
     and size - @bytes_behind(handle).size <= @quota - @tree.store.used
-    and @faults.is_empty()
+    and @is_fault_free()
 }
 
 // Returns a handle's file, for an operation that doesn't write to it.
@@ -160,8 +168,13 @@ fn Run.write_through(edit self, operation: Operation, opening: Opening, at: Size
 }
 
 fn Run.opening(self, operation: Operation, handle: Handle) -> Opening fails Error {
-  @tree.store.handles.get(handle)
-    else fail Error { operation, path: "handle {handle}", reason: :closed }
+  opening = @tree.store.handles.get(handle) else {
+    call = @begin(operation, "handle {handle}")
+    fail call.error(:closed)
+  }
+
+  @check_power(operation, opening.path)
+  opening
 }
 
 fn Run.opening_to_write(self, operation: Operation, handle: Handle) -> Opening fails Error {

@@ -31,11 +31,15 @@ pub data Report {
   open_handles: List<OpenHandle>,
   // The scripted faults that never struck. They don't count against the run.
   unused_faults: List<Fault>,
+  // The error of the call that a power cut struck, if one did.
+  power_cut: Error? = none,
 }
 
-// Whether the run kept to its permitted folders, and closed all that it opened.
+// Whether the run kept to its permitted folders, and closed all that it opened. After a power cut
+// it couldn't close anything, so then open handles don't count.
 pub fn Report.is_clean(self) -> Bool {
-  @forbidden_changes.is_empty() and @escapes.is_empty() and @open_handles.is_empty()
+  has_leak = not @open_handles.is_empty() and @power_cut is none
+  @forbidden_changes.is_empty() and @escapes.is_empty() and not has_leak
 }
 
 // Reports on the run so far. It can go on afterward.
@@ -51,8 +55,10 @@ pub fn Run.report(self) -> Report {
     any escape in result.escapes { lies_in(change.path(), escape.real_path) }
   }
 
-  // A clean report means that nothing is open, nothing escaped and nothing differs outside.
-  claim result.is_clean() == (@tree.store.handles.is_empty() and @judge.escapes.is_empty())
+  // A clean report means that nothing escaped, nothing differs outside, and nothing is open unless
+  // the power was cut.
+  claim result.is_clean()
+    == (@judge.escapes.is_empty() and (@tree.store.handles.is_empty() or @power_cut is not none))
   claim every address: Address {
     if result.is_clean() and differ_at(@tree_at_start.store, @tree.store, address.names) {
       @judge.allows(spelled(address.names))
@@ -60,6 +66,7 @@ pub fn Run.report(self) -> Report {
   }
 
   claim result.escapes == @judge.escapes.keys()
+  claim result.power_cut == @power_cut
 
   // Each open handle is listed once. Their numbers rise, so that's the order they were opened in.
   claim result.open_handles.size == @tree.store.handles.size
@@ -75,6 +82,7 @@ pub fn Run.report(self) -> Report {
     escapes: @judge.escapes.keys(),
     open_handles: @open_handles(),
     unused_faults: @unused_faults(),
+    power_cut: @power_cut,
   }
 }
 
@@ -94,6 +102,7 @@ Report is Shown {
     for escape in @escapes { lines.push("escaped: {escape}") }
     for handle in @open_handles { lines.push("left open: {handle}") }
     for fault in @unused_faults { lines.push("never struck: {fault}") }
+    if @power_cut is some(cut) { lines.push("power cut: {cut.operation.name} {cut.path}") }
     lines.join("\n")
   }
 }

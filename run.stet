@@ -9,6 +9,8 @@ pub unique type Run {
   quota: Size,
   judge: Judge,
   faults: List<ScriptedFault> = [],
+  // The error of the call that a power cut struck.
+  power_cut: Error? = none,
 }
   claim @tree.store.used <= @quota
   // A refused operation leaves the tree unchanged.
@@ -37,6 +39,12 @@ pub unique type Run {
   claim every method except [write, open, write_at, append, resize, write_through, perform] {
     every handle, _ in @tree.store.handles {
       @bytes_behind(handle) == (old self).bytes_behind(handle)
+    }
+  }
+  // Once the power is cut it stays cut, and each call is refused for that before a fault sees it.
+  claim every pub method except [script, free_space, report] {
+    if old @power_cut is not none {
+      fails Error { reason: :power_cut, .. } and identical(self, old self)
     }
   }
   // Each call looks at every fault, so none is kept unless it's unused or can strike again.
@@ -82,63 +90,69 @@ pub fn Run.free_space(self) -> Size {
 
 // These six answer as Tree's methods do, except that a scripted fault can strike them.
 pub fn Run.read(edit self, path: Str) -> List<u8> fails Error {
+  call = @begin(:read, path)
   bytes = @tree.read(path)
-  @look(Call { operation: :read, path }, :follow)
+  @look(call, :follow)
   bytes
 }
 
 pub fn Run.read_link(edit self, path: Str) -> Text fails Error {
+  call = @begin(:read_link, path)
   target = @tree.read_link(path)
-  @look(Call { operation: :read_link, path }, :keep)
+  @look(call, :keep)
   target
 }
 
 pub fn Run.real_path(edit self, path: Str) -> Text fails Error {
+  call = @begin(:real_path, path)
   resolved = @tree.real_path(path)
-  @look(Call { operation: :real_path, path }, :follow)
+  @look(call, :follow)
   resolved
 }
 
 pub fn Run.list(edit self, path: Str) -> List<Text> fails Error {
+  call = @begin(:list, path)
   names = @tree.list(path)
-  @look(Call { operation: :list, path }, :follow)
+  @look(call, :follow)
   names
 }
 
 pub fn Run.stat(edit self, path: Str) -> Stat? fails Error {
+  call = @begin(:stat, path)
   found = @tree.stat(path)
-  @look(Call { operation: :stat, path }, :follow)
+  @look(call, :follow)
   found
 }
 
 pub fn Run.stat_no_follow(edit self, path: Str) -> Stat? fails Error {
+  call = @begin(:stat, path)
   found = @tree.stat_no_follow(path)
-  @look(Call { operation: :stat, path }, :keep)
+  @look(call, :keep)
   found
 }
 
 // Creates a file or replaces its bytes. If they don't all fit, none are written.
 pub fn Run.write(edit self, path: Str, bytes: [u8]) fails Error {
-  call = Call { operation: :write, path }
+  call = @begin(:write, path)
   @perform(call, plans.write(@tree.store, path, bytes) catch reason { fail call.error(reason) })
 }
 
 // Makes a folder that doesn't exist, in one that does.
 pub fn Run.make_folder(edit self, path: Str) fails Error {
-  call = Call { operation: :make_folder, path }
+  call = @begin(:make_folder, path)
   @perform(call, plans.add(@tree.store, path, :folder) catch reason { fail call.error(reason) })
 }
 
 // Makes a folder and those above it, as far as they're missing.
 pub fn Run.make_folders(edit self, path: Str) fails Error {
-  call = Call { operation: :make_folders, path }
+  call = @begin(:make_folders, path)
   plan = plans.add_with_parents(@tree.store, path, :folder) catch reason { fail call.error(reason) }
   @perform(call, plan)
 }
 
 // Makes a symbolic link at `path`. A relative target starts at the folder that holds the link.
 pub fn Run.make_link(edit self, path: Str, target: Str) fails Error {
-  call = Call { operation: :make_link, path }
+  call = @begin(:make_link, path)
   plan = plans.add(@tree.store, path, plans.link_to(target)) catch reason {
     fail call.error(reason)
   }
@@ -149,28 +163,38 @@ pub fn Run.make_link(edit self, path: Str, target: Str) fails Error {
 
 // Removes a file, or a link and not what it leads to.
 pub fn Run.remove(edit self, path: Str) fails Error {
-  call = Call { operation: :remove, path }
+  call = @begin(:remove, path)
   @perform(call, plans.remove(@tree.store, path) catch reason { fail call.error(reason) })
 }
 
 // Removes a folder that's empty.
 pub fn Run.remove_folder(edit self, path: Str) fails Error {
-  call = Call { operation: :remove_folder, path }
+  call = @begin(:remove_folder, path)
   @perform(call, plans.remove_folder(@tree.store, path) catch reason { fail call.error(reason) })
 }
 
 // Removes an entry of any kind, and all that's in it, without following the links there. If any of
 // it can't be removed, none of it is.
 pub fn Run.remove_tree(edit self, path: Str) fails Error {
-  call = Call { operation: :remove_tree, path }
+  call = @begin(:remove_tree, path)
   @perform(call, plans.remove_tree(@tree.store, path) catch reason { fail call.error(reason) })
 }
 
 // Moves an entry. A folder can replace an empty folder, and a file or a link can replace either of
 // those. A link at the end of either path isn't followed. An error has the path `from`.
 pub fn Run.rename(edit self, from: Str, to: Str) fails Error {
-  call = Call { operation: :rename, path: from }
+  call = @begin(:rename, from)
   @perform(call, plans.rename(@tree.store, from, to) catch reason { fail call.error(reason) })
+}
+
+fn Run.begin(self, operation: Operation, path: Str) -> Call fails Error {
+  @check_power(operation, path)
+  Call { operation, path }
+}
+
+// Every call asks this first, since a power cut comes before any other reason to refuse it.
+fn Run.check_power(self, operation: Operation, path: Str) fails Error {
+  if @power_cut is not none { fail Error { operation, path, reason: :power_cut } }
 }
 
 fn Run.look(edit self, call: Call, last_link: LastLink) fails Error {

@@ -16,4 +16,5 @@ pub table Reason | message: Str {
   denied         | "permission denied"
   busy           | "it's busy"
   device_error   | "the device failed"
+  power_cut      | "the power was cut"
 }

@@ -1,5 +1,5 @@
 // What holds of each kind of call. The matches have no `else`, so a new kind has to be added here.
-import faketree { Error, Escape, Fault, Handle, Operation, Run, Tree }
+import faketree { Error, Escape, Fault, Handle, Operation, Report, Run, Tree }
 
 // Each call goes through the link /app/out, so it lands outside the permitted folder.
 fn start() -> (Run, Handle) {
@@ -87,6 +87,34 @@ test "no call is struck by a fault for another name or place" {
   run.script(Fault { operations: [operation], path: "/etc/other" })
   call(edit run, operation, "/app/out/{name_for(operation)}", handle)
   expect run.report().unused_faults.size == 2
+}
+
+test "each call can be where the power is cut" {
+  var (run, handle) = start()
+  before = run.report()
+  operation = each(calls_on_a_run())
+  path = "/app/out/{name_for(operation)}"
+  run.script(Fault { reason: :power_cut, operations: [operation] })
+  cut = Error { operation, path, reason: :power_cut }
+  expect call(edit run, operation, path, handle) fails error and error == cut
+  expect run.report() == Report { ..before, power_cut: cut }
+}
+
+test "after a power cut each call gives that, whatever else is wrong, and no fault sees it" {
+  var (run, handle) = start()
+  operation = each(calls_on_a_run())
+  is_wrong = each(false, true)
+  if is_wrong { run.close(handle) }
+  run.script(Fault { reason: :power_cut })
+  run.script(Fault { reason: :busy, operations: [operation] })
+  expect run.list("/") fails Error { reason: :power_cut, .. }
+
+  before = run.report()
+  path = if is_wrong { "/app/out/file/below" } else { "/app/out/{name_for(operation)}" }
+  expect call(edit run, operation, path, handle) fails error
+    and (error.operation, error.reason) == (operation, :power_cut)
+    and (error.path == path or (is_wrong and error.path == "handle 1"))
+  expect run.report() == before and before.unused_faults.size == 1
 }
 
 test "each call gives its own name when it's refused" {

@@ -1,5 +1,5 @@
 // A plain model of scripted errors, in which each fault counts down.
-import faketree { Fault, Operation, Reason }
+import faketree { Error, Fault, Operation, Reason }
 import ./model { Model, is_under }
 
 data Countdown { fault: Fault, to_pass: Int, to_strike: Int, has_struck: Bool = false }
@@ -7,7 +7,7 @@ data Countdown { fault: Fault, to_pass: Int, to_strike: Int, has_struck: Bool = 
 // The real paths where a call lands. A deleted file is at the one that it last had.
 pub data Reach { paths: List<Text>, is_deleted: Bool = false }
 
-pub type Script { countdowns: List<Countdown> }
+pub type Script { countdowns: List<Countdown>, pub power_cut: Error? = none }
 
 pub fn Script.new() -> Script { Script { countdowns: [] } }
 

@@ -65,11 +65,12 @@ fn random_step(edit rng: random.Rng, model: Model) -> Step {
 }
 
 // A fault that never runs out lists its operations, so that most calls can still succeed.
-fn random_fault(edit rng: random.Rng, path: Str) -> Fault {
+fn random_fault(edit rng: random.Rng, path: Str, may_cut_power: Bool) -> Fault {
+  reasons = Reason.all.filter(reason => may_cut_power or reason != :power_cut)
   operations = Operation.all.filter(_ => rng.below(6) == 0)
   is_endless = rng.below(10) == 0
   Fault {
-    reason: Reason.all[rng.below(Reason.all.size)],
+    reason: reasons[rng.below(reasons.size)],
     operations: if is_endless or rng.below(2) == 0 { operations } else { [] },
     path: if rng.below(4) == 0 { none } else { path },
     after: rng.below(4),
@@ -231,7 +232,7 @@ fn expect_same_tree(tree: Tree, model: Model) {
   expect tree.used_space() == model.used_space()
 }
 
-fn expect_right_report(report: Report, model: Model, ledger: Ledger) {
+fn expect_right_report(report: Report, model: Model, ledger: Ledger, power_cut: Error?) {
   outside = report.changes.filter(change => ledger.forbids(change.path()))
   expect report.changes == differences(ledger.start, picture_of(model))
   expect report.forbidden_changes == outside
@@ -243,7 +244,9 @@ fn expect_right_report(report: Report, model: Model, ledger: Ledger) {
   })
 
   expect report.open_handles == open
-  expect report.is_clean() == (ledger.escapes.is_empty() and open.is_empty())
+  expect report.power_cut == power_cut
+  expect report.is_clean()
+    == (ledger.escapes.is_empty() and (open.is_empty() or power_cut is not none))
 
   // Whatever the model thinks was touched, nothing outside changes without an escape to explain it.
   for change in outside {
@@ -322,11 +325,12 @@ test "a run agrees with the plain model after every call" (seed: Int) {
   quota = model.used_space() + rng.below(20)
   var run = tree.start(permitted.map(paths => paths.0[..]), quota)
   var ledger = Ledger { start: picture_of(model), permitted: permitted.map(paths => paths.1) }
-  for _ in 0..300 {
+  for count in 0..400 {
     step = random_step(edit rng, model)
     if is_by_handle(step.action) and handles.is_empty() { continue }
     if step.action == :script {
-      fault = random_fault(edit rng, step.path)
+      // Nothing succeeds after a power cut, so that only comes late.
+      fault = random_fault(edit rng, step.path, may_cut_power: count >= 300)
       run.script(fault)
       script.add(fault)
       continue
@@ -339,9 +343,12 @@ test "a run agrees with the plain model after every call" (seed: Int) {
       :refused(Error { operation, path, reason })
     }
 
-    if expected is not :refused(_) {
+    if script.power_cut is not none {
+      expected = :refused(Error { operation, path, reason: :power_cut })
+    } else if expected is not :refused(_) {
       if script.strike(model, operation, step.reached(model, changed.trail)) is some(reason) {
         expected = :refused(Error { operation, path, reason })
+        if reason == :power_cut { script.power_cut = Error { operation, path, reason } }
       } else {
         model = changed
         ledger.add_escapes(operation, path, model.trail)
@@ -355,7 +362,7 @@ test "a run agrees with the plain model after every call" (seed: Int) {
     expect run.free_space() == quota - model.used_space()
 
     report = run.report()
-    expect_right_report(report, model, ledger)
+    expect_right_report(report, model, ledger, script.power_cut)
     expect report.escapes.first_items(earlier.size) == earlier
     expect report.unused_faults == script.unused()
   }
