@@ -21,7 +21,8 @@ pub type OpenMode = plans.OpenMode
 // for one of its own that was opened by the same path, if both may write or neither may.
 pub type Handle = store.Handle
 
-// The kinds of call, each named for its method.
+// The kinds of call, each named for its method. `stat_no_follow` is a `stat`, and `sync_handle` is
+// a `sync`.
 pub type Operation =
   | make_read_only
   | start
@@ -45,6 +46,7 @@ pub type Operation =
   | append
   | resize
   | close
+  | sync
 
 // A refused operation. The path is the one that the caller gave.
 pub data Error { operation: Operation, path: Text, reason: Reason }

@@ -104,6 +104,13 @@ pub fn Run.resize(edit self, handle: Handle, size: Size) fails Error {
   @perform(call, plans.resize(opening, size))
 }
 
+// Saves the bytes of a handle's file, and not its name. The handle needn't be one that may write.
+pub fn Run.sync_handle(edit self, handle: Handle) fails Error {
+  claim if (old self).is_stray(handle) { fails Error { reason: :closed, .. } }
+
+  _ = @use_handle(:sync, handle)
+}
+
 // Closing a deleted file's last handle frees its space. If a scripted fault strikes, the handle
 // stays open, since a refused operation changes nothing.
 pub fn Run.close(edit self, handle: Handle) fails Error {

@@ -187,6 +187,15 @@ pub fn Run.rename(edit self, from: Str, to: Str) fails Error {
   @perform(call, plans.rename(@tree.store, from, to) catch reason { fail call.error(reason) })
 }
 
+// Saves what a path leads to. For a file that's its bytes, and not its name. For a folder it's
+// every name in the tree, but only if that folder has itself gained, lost or replaced an entry
+// since names were last saved.
+pub fn Run.sync(edit self, path: Str) fails Error {
+  call = @begin(:sync, path)
+  _ = @tree.find(call, :follow)
+  @look(call, :follow)
+}
+
 fn Run.begin(self, operation: Operation, path: Str) -> Call fails Error {
   @check_power(operation, path)
   Call { operation, path }

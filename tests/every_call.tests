@@ -47,13 +47,14 @@ fn call(edit run: Run, operation: Operation, path: Str, handle: Handle) fails Er
     :append => run.append(handle, "x")
     :resize => run.resize(handle, 1)
     :close => run.close(handle)
+    :sync => if each(false, true) { run.sync(path) } else { run.sync_handle(handle) }
     :make_read_only | :start => panic("that's a call on a tree")
   }
 }
 
 fn changes_its_entry(operation: Operation) -> Bool {
   match operation {
-    :read | :read_link | :real_path | :list | :stat | :read_at | :size | :close => false
+    :read | :read_link | :real_path | :list | :stat | :read_at | :size | :close | :sync => false
     :write | :make_folder | :make_folders | :make_link | :open => true
     :remove | :remove_folder | :remove_tree | :rename | :write_at | :append | :resize => true
     :make_read_only | :start => panic("that's a call on a tree")

@@ -19,6 +19,7 @@ test "every call after a cut is refused, and open handles aren't held against th
   expect run.append(tool, "x") fails error and error == cut_at(:append, "/app/tool")
   expect run.read("/nothing") fails error and error == cut_at(:read, "/nothing")
   expect run.write("/etc", "x") fails error and error == cut_at(:write, "/etc")
+  expect run.sync("/app") fails error and error == cut_at(:sync, "/app")
   expect run.close(tool) fails error and error == cut_at(:close, "/app/tool")
 
   report = run.report()

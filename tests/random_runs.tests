@@ -29,6 +29,8 @@ type Action =
   | append
   | resize
   | close
+  | sync
+  | sync_handle
   | script
 
 // Each action uses the fields that it needs. `handle` counts the handles ever opened.
@@ -111,6 +113,8 @@ fn take_real_step(edit run: Run, edit handles: List<Handle>, step: Step) -> Answ
     :append => run.append(handles[step.handle], step.bytes)
     :resize => run.resize(handles[step.handle], step.number)
     :close => run.close(handles[step.handle])
+    :sync => run.sync(step.path)
+    :sync_handle => run.sync_handle(handles[step.handle])
     :script => {}
   }
 
@@ -157,6 +161,8 @@ fn take_model_step(edit model: Model, step: Step, quota: Int) -> Answer fails Re
       _ = model.file_of(step.handle, false)
       model.handles[step.handle] = none
     }
+    :sync => _ = model.real_path(step.path)
+    :sync_handle => _ = model.file_of(step.handle, false)
     :script => {}
   }
 
@@ -255,11 +261,12 @@ fn expect_right_report(report: Report, model: Model, ledger: Ledger, power_cut: 
 }
 
 fn is_by_handle(action: Action) -> Bool {
-  action is :read_at | :size | :write_at | :append | :resize | :close
+  action is :read_at | :size | :write_at | :append | :resize | :close | :sync_handle
 }
 
 fn Step.operation(self) -> Operation {
   if @action == :stat_no_follow { return :stat }
+  if @action == :sync_handle { return :sync }
   Operation.from_name(@action.name) else panic("each other call is named for its method")
 }
 
@@ -382,7 +389,7 @@ test "whatever happens to the tree, a script where a deleted file was strikes it
       names = (model.deleted_at(index) else continue).split('/').map(name => "{name}")
       place = "/{names[1..1 + rng.below(names.size)].join("/")}"
       calls = Action.all.filter(action => {
-        action is :read_at | :size | :close
+        action is :read_at | :size | :close | :sync_handle
           or (is_by_handle(action) and model.handles[index]?.can_write == true)
       })
 

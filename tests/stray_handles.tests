@@ -17,6 +17,7 @@ test "each call refuses a handle from another run" {
   expect second.write_at(stray, 0, "x") fails Error { reason: :closed, .. }
   expect second.append(stray, "x") fails Error { reason: :closed, .. }
   expect second.resize(stray, 0) fails Error { reason: :closed, .. }
+  expect second.sync_handle(stray) fails Error { reason: :closed, .. }
   expect second.close(stray) fails Error { reason: :closed, .. }
   expect "{second.report()}" == "left open: /a/two"
 
@@ -85,6 +86,7 @@ test "a handle is only ever taken for one that was opened alike" (
     expect run.write_at(stray, 0, "x") fails Error { reason: :closed, .. }
     expect run.append(stray, "x") fails Error { reason: :closed, .. }
     expect run.resize(stray, 0) fails Error { reason: :closed, .. }
+    expect run.sync_handle(stray) fails Error { reason: :closed, .. }
     expect run.close(stray) fails Error { reason: :closed, .. }
     expect run.report() == before
   }
