@@ -101,7 +101,8 @@ pub fn add(store: Store, path: Str, take content: Content) -> Plan fails Reason 
 pub fn write(store: Store, path: Str, bytes: [u8]) -> Plan fails Reason {
   route = follow(store, path)
   effect: Effect = match route.end {
-    :found(file) => :splice(Splice { file, size: bytes.size, bytes: copy bytes })
+    :found(file) =>
+      :splice(Splice { file, size: bytes.size, bytes: copy bytes, empties_first: true })
     :missing(gap) => {
       if not gap.below.is_empty() { fail :missing }
       :add(Addition { place: gap.place, content: :file(copy bytes) })

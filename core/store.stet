@@ -53,8 +53,15 @@ pub data Addition { place: Place, below: List<Text> = [], content: Content }
 
 // A change to a file, which is first cut or padded with zeros to `size`, and then has `bytes`
 // written at the offset `at`.
-pub data Splice { file: NodeId, size: Size, at: Size = 0, bytes: List<u8> = [] }
-  where at + bytes.size <= size
+pub data Splice {
+  file: NodeId,
+  size: Size,
+  at: Size = 0,
+  bytes: List<u8> = [],
+  // Whether the file is emptied before that. All its bytes are then new, so only a power cut can
+  // tell.
+  empties_first: Bool = false,
+} where at + bytes.size <= size and (not empties_first or bytes.size == size)
 
 // Whether `after` is `before` at another size, with some bytes at an offset and zeros in any gap.
 pub spec fn is_spliced(before: [u8], after: [u8], size: Int, at: Int, bytes: [u8]) -> Bool {

@@ -1,0 +1,74 @@
+// Gets a file's saved bytes back from its latest ones.
+//
+// A block of saved bytes is only copied when a write is about to spoil it. So a sync has nothing to
+// copy, and a small write to a large file stays cheap however often that's synced.
+import ./store { Splice }
+
+pub const block_size = 1024
+
+// What has happened to a file since its bytes were saved. A new file's has the defaults.
+pub type Undo {
+  saved_size: Size = 0,
+  // The smallest size that it has had since.
+  smallest_size: Size = 0,
+  // The saved bytes of each block that has been written or cut, by the block's number.
+  blocks: Map<Int, List<u8>> = Map(),
+}
+
+pub fn Undo.new(saved: [u8]) -> Undo { Undo { saved_size: saved.size, smallest_size: saved.size } }
+
+// Takes note of a splice that's about to be made to the file's latest bytes.
+pub fn Undo.observe(edit self, latest: [u8], splice: Splice) {
+  cut_to = min(if splice.empties_first { 0 } else { splice.size }, @smallest_size)
+  @keep(latest, cut_to, @smallest_size)
+  @keep(latest, splice.at, min(splice.at + splice.bytes.size, cut_to))
+  @smallest_size = cut_to
+}
+
+// Copies each block that has an offset in `from..to`, unless it's been copied already.
+fn Undo.keep(edit self, latest: [u8], from: Size, to: Size) {
+  if from >= to { return }
+  for number in from / block_size..to.ceil_div(block_size) {
+    if @blocks.has(number) { continue }
+    @blocks[number] = copy latest[number * block_size..min((number + 1) * block_size, @saved_size)]
+  }
+}
+
+pub fn Undo.saved(self, latest: [u8]) -> List<u8> {
+  List.filled_by(@saved_size, at => {
+    if @blocks.get(at / block_size) is some(block) { block[at % block_size] } else { latest[at] }
+  })
+}
+
+// Returns the file as a power cut leaves it halfway through its writes. Its cuts have all happened.
+pub fn Undo.torn(self, latest: [u8]) -> List<u8> {
+  var kept = @saved(latest)
+  kept.truncate(@smallest_size)
+  half_written(kept, latest)
+}
+
+// Of the offsets where `latest` differs from `kept` or goes beyond it, writes the first half.
+fn half_written(kept: [u8], latest: [u8]) -> List<u8> {
+  var differences = 0
+  for at, byte in latest {
+    if kept.get(at) != byte { differences += 1 }
+  }
+
+  var written = 0, end = 0
+  while written < differences / 2 {
+    if kept.get(end) != latest[end] { written += 1 }
+    end += 1
+  }
+
+  latest[..end] + kept[min(end, kept.size)..]
+}
+
+test half_written {
+  "", ""                 => ""
+  "", "a"                => ""
+  "", "version 2"        => "vers"
+  "same", "same"         => "same"
+  "aaaaaaaa", "aaXXXXaa" => "aaXXaaaa"
+  "abcd", "XbcYZZZ"      => "XbcY"
+  "a", "aZZZZ"           => "aZZ"
+}
