@@ -3,7 +3,7 @@
 // A change is described as an Effect. `refusal` says whether it may happen, and `apply` can't fail,
 // so no change is ever half made.
 
-part addresses, footprints, ranks
+part addresses, footprints, ranks, rebuilding
 
 import ./paths { Address, spelled }
 import ./reasons { Reason }
@@ -81,8 +81,8 @@ pub type Effect =
   | leave(NodeId)
 
 pub type Store {
-  nodes: Map<NodeId, Node>,
-  next_id: Int,
+  pub readonly nodes: Map<NodeId, Node>,
+  pub readonly next_id: Int,
   pub readonly handles: Map<Handle, Opening> = Map(),
   next_handle: Int = 1,
   pub readonly used: Size,
