@@ -3,9 +3,10 @@
 
 pub module
 
-part tree, run, handles, judge, faults, report
+part tree, run, handles, judge, faults, report, survivors
 
 import ./core/changes
+import ./core/disk { Disk }
 import ./core/lookup { LastLink }
 import ./core/paths { Address, lies_in, spelled }
 import ./core/plans { Landing, Plan }

@@ -108,7 +108,8 @@ pub fn Run.resize(edit self, handle: Handle, size: Size) fails Error {
 pub fn Run.sync_handle(edit self, handle: Handle) fails Error {
   claim if (old self).is_stray(handle) { fails Error { reason: :closed, .. } }
 
-  _ = @use_handle(:sync, handle)
+  file = @use_handle(:sync, handle)
+  @disk.sync(@tree.store, file)
 }
 
 // Closing a deleted file's last handle frees its space. If a scripted fault strikes, the handle
@@ -120,7 +121,8 @@ pub fn Run.close(edit self, handle: Handle) fails Error {
     other == handle or @tree.store.handles.get(other) == (old @tree.store.handles).get(other)
   }
 
-  _ = @use_handle(:close, handle)
+  file = @use_handle(:close, handle)
+  @disk.observe_close(@tree.store, file)
   @tree.store.close(handle)
 }
 

@@ -8,6 +8,7 @@ pub unique type Run {
   tree_at_start: Tree,
   quota: Size,
   judge: Judge,
+  disk: Disk,
   faults: List<ScriptedFault> = [],
   // The error of the call that a power cut struck.
   power_cut: Error? = none,
@@ -42,7 +43,7 @@ pub unique type Run {
     }
   }
   // Once the power is cut it stays cut, and each call is refused for that before a fault sees it.
-  claim every pub method except [script, free_space, report] {
+  claim every pub method except [script, free_space, report, survivors] {
     if old @power_cut is not none {
       fails Error { reason: :power_cut, .. } and identical(self, old self)
     }
@@ -54,7 +55,7 @@ pub unique type Run {
 
 // Starts a run, which is permitted to change what's at or below the given paths. Those needn't
 // exist yet. Their links are resolved now, so the run gains nothing by changing one. A change
-// anywhere else goes through, and is reported as an escape.
+// anywhere else goes through, and is reported as an escape. The whole tree starts out as saved.
 //
 // The quota is the most bytes that all the files may hold, including those that are already there,
 // so this fails with `:full` if those are over it.
@@ -78,7 +79,8 @@ pub fn Tree.start(self, permitted: [Str], quota: Size) -> Run fails Error {
   }
 
   if tree.store.used > quota { fail Error { operation: :start, path: "/", reason: :full } }
-  Run { tree, tree_at_start: tree, quota, judge: Judge.new(tree.store, permitted) }
+  judge = Judge.new(tree.store, permitted)
+  Run { tree, tree_at_start: tree, quota, judge, disk: Disk.new(tree.store) }
 }
 
 // Returns the number of bytes that are left of the quota.
@@ -192,8 +194,9 @@ pub fn Run.rename(edit self, from: Str, to: Str) fails Error {
 // since names were last saved.
 pub fn Run.sync(edit self, path: Str) fails Error {
   call = @begin(:sync, path)
-  _ = @tree.find(call, :follow)
+  id = @tree.find(call, :follow)
   @look(call, :follow)
+  @disk.sync(@tree.store, id)
 }
 
 fn Run.begin(self, operation: Operation, path: Str) -> Call fails Error {
@@ -225,6 +228,7 @@ fn Run.perform(edit self, call: Call, take plan: Plan) fails Error {
   if @tree.store.space_for(effect) > @free_space() { fail call.error(:full) }
   @admit(call, plans.landing_of(@tree.store, effect))
   @judge.observe(call, links, plans.touched_by(@tree.store, effect))
+  @disk.observe(@tree.store, effect)
   @tree.store.apply(effect)
   prove every address: Address {
     if (old @tree.store).may_change(old plan.effect, address.names) {

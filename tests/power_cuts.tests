@@ -21,6 +21,7 @@ test "every call after a cut is refused, and open handles aren't held against th
   expect run.write("/etc", "x") fails error and error == cut_at(:write, "/etc")
   expect run.sync("/app") fails error and error == cut_at(:sync, "/app")
   expect run.close(tool) fails error and error == cut_at(:close, "/app/tool")
+  expect run.survivors().all(outcome => outcome.tree.read("/app/tool") == "version 1".bytes)
 
   report = run.report()
   expect report.is_clean() and report.power_cut == cut_at(:append, "/app/tool")
