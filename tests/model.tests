@@ -3,13 +3,19 @@
 import faketree { Reason, Stat }
 
 pub type Shape = folder | file(Int) | link(Text)
-pub data Entry { shape: Shape, is_read_only: Bool = false }
+
+// `has_changed` says that a folder has gained, lost or replaced an entry since names were saved.
+pub data Entry { shape: Shape, is_read_only: Bool = false, has_changed: Bool = false }
 pub data Opened { file: Int, can_write: Bool, path: Text, links: Set<Text> }
 
 pub data Model {
   entries: Map<Text, Entry> = Map.of_pairs([("/", Entry { shape: :folder })]),
   // The bytes of every file that there has ever been, by its number.
   files: List<List<u8>> = [],
+  // The entries as they were when names were last saved.
+  saved_entries: Map<Text, Entry> = Map(),
+  // Each file's saved bytes, and the smallest size that it has had since they were saved.
+  saved_files: List<(List<u8>, Int)> = [],
   // The real path that each file last lost.
   lost_paths: Map<Int, Text> = Map(),
   // Every handle that there has ever been, or none once it's closed.
@@ -118,10 +124,12 @@ fn Model.set(edit self, real_path: Str, take entry: Entry?) {
   @check_name_may_change(real_path)
   if @entries.get(real_path)?.shape is some(:file(file)) { @lost_paths[file] = real_path }
   if entry is some(new) { @entries[real_path] = new } else { @entries.swap_remove(real_path) }
+  @entries[parent(real_path)].has_changed = true
   @trail.touched.add(real_path)
 }
 
 fn Model.set_bytes(edit self, file: Int, take bytes: List<u8>) {
+  @saved_files[file].1 = min(@saved_files[file].1, bytes.size)
   @files[file] = bytes
   if @path_of(file) is some(real_path) { @trail.touched.add(real_path) }
 }
@@ -186,6 +194,7 @@ pub fn Model.writable(edit self, path: Str, may_create: Bool) -> Int {
   if may_create and not @entries.has(real_path) {
     @set(real_path, Entry { shape: :file(@files.size) })
     @files.push([])
+    @saved_files.push(([], 0))
   }
 
   :file(file) = @shape_at(real_path) else fail Reason.is_folder
@@ -194,7 +203,9 @@ pub fn Model.writable(edit self, path: Str, may_create: Bool) -> Int {
 }
 
 pub fn Model.write(edit self, path: Str, bytes: [u8]) {
-  @set_bytes(@writable(path, true), copy bytes)
+  file = @writable(path, true)
+  @set_bytes(file, [])
+  @set_bytes(file, copy bytes)
 }
 
 pub fn Model.remove(edit self, path: Str, wants_folder: Bool) {
@@ -225,8 +236,9 @@ pub fn Model.rename(edit self, from: Str, to: Str) {
   @check_name_may_change(source)
   @check_name_may_change(target)
   if @entries.has(target) { @remove(target, shape == :folder) }
+  moved = copy @entries[source]
   @set(source, none)
-  @set(target, Entry { shape })
+  @set(target, moved)
   for real_path in @entries.keys() {
     rest = real_path.strip_prefix("{source}/") else continue
     @entries["{target}/{rest}"] = @entries.swap_remove(real_path) else panic("it was listed")
@@ -264,4 +276,49 @@ pub fn Model.write_at(edit self, handle: Int, at: Int, bytes: [u8]) {
 pub fn Model.resize(edit self, handle: Int, size: Size) {
   file = @file_of(handle, true)
   @set_bytes(file, List.filled_by(size, at => @files[file].get(at) else 0))
+}
+
+pub fn Model.save_bytes(edit self, file: Int) {
+  @saved_files[file] = (@files[file], @files[file].size)
+}
+
+fn Model.save_names(edit self) {
+  for _, edit entry in @entries { entry.has_changed = false }
+  @saved_entries = @entries
+}
+
+pub fn Model.save_all(edit self) {
+  @save_names()
+  for file in 0..@files.size { @save_bytes(file) }
+}
+
+pub fn Model.sync(edit self, path: Str) {
+  entry = copy @entries[@real_path(path)]
+  if entry.shape is :file(file) { @save_bytes(file) }
+  if entry.has_changed { @save_names() }
+}
+
+fn Model.torn(self, file: Int) -> List<u8> {
+  (saved, smallest) = @saved_files[file]
+  latest = @files[file]
+  var bytes = copy saved[..smallest]
+  offsets =
+    List.filled_by(latest.size, at => at).filter(at => at >= bytes.size or bytes[at] != latest[at])
+  for at in offsets[..offsets.size / 2] {
+    if at < bytes.size { bytes[at] = latest[at] } else { bytes.push(latest[at]) }
+  }
+
+  bytes
+}
+
+// Returns the six outcomes of a power cut, in order.
+pub fn Model.survivors(self) -> List<Model> {
+  var outcomes = List<Model>()
+  for entries in [@saved_entries, @entries] {
+    outcomes.push(Model { entries, files: @saved_files.map(saved => saved.0) })
+    outcomes.push(Model { entries, files: List.filled_by(@files.size, file => @torn(file)) })
+    outcomes.push(Model { entries, files: @files })
+  }
+
+  outcomes
 }

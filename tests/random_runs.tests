@@ -161,8 +161,8 @@ fn take_model_step(edit model: Model, step: Step, quota: Int) -> Answer fails Re
       _ = model.file_of(step.handle, false)
       model.handles[step.handle] = none
     }
-    :sync => _ = model.real_path(step.path)
-    :sync_handle => _ = model.file_of(step.handle, false)
+    :sync => model.sync(step.path)
+    :sync_handle => model.save_bytes(model.file_of(step.handle, false))
     :script => {}
   }
 
@@ -238,6 +238,11 @@ fn expect_same_tree(tree: Tree, model: Model) {
   expect tree.used_space() == model.used_space()
 }
 
+fn expect_same_survivors(run: Run, model: Model) {
+  outcomes = run.survivors()
+  for index, expected in model.survivors() { expect_same_tree(outcomes[index].tree, expected) }
+}
+
 fn expect_right_report(report: Report, model: Model, ledger: Ledger, power_cut: Error?) {
   outside = report.changes.filter(change => ledger.forbids(change.path()))
   expect report.changes == differences(ledger.start, picture_of(model))
@@ -310,6 +315,7 @@ fn random_tree(edit rng: random.Rng) -> (Tree, Model) {
     if entry.is_read_only { tree.make_read_only(path) }
   }
 
+  model.save_all()
   (tree, model)
 }
 
@@ -372,6 +378,9 @@ test "a run agrees with the plain model after every call" (seed: Int) {
     expect_right_report(report, model, ledger, script.power_cut)
     expect report.escapes.first_items(earlier.size) == earlier
     expect report.unused_faults == script.unused()
+    if actual is :refused(_) and operation == :sync or count % 20 == 0 {
+      expect_same_survivors(run, model)
+    }
   }
 }
 
@@ -398,4 +407,83 @@ test "whatever happens to the tree, a script where a deleted file was strikes it
       expect take_real_step(edit run, edit handles, call) fails Error { reason: :busy, .. }
     }
   }
+}
+
+// Makes random calls, with no scripted errors, and calls `check` after each that could change what
+// survives.
+fn after_each_change(
+  edit rng: random.Rng,
+  edit run: Run,
+  edit model: Model,
+  check: fn(Run, Model) fails Error,
+) {
+  var handles = List<Handle>()
+  for _ in 0..300 {
+    step = random_step(edit rng, model)
+    if step.action is :read | :read_link | :real_path | :list | :stat | :stat_no_follow | :read_at
+        | :size | :script {
+      continue
+    }
+
+    if is_by_handle(step.action) and handles.is_empty() { continue }
+    _ = take_real_step(edit run, edit handles, step) catch _ { continue }
+    _ = take_model_step(edit model, step, 999)
+    check(run, model)
+  }
+}
+
+test "the six outcomes agree with the plain model after every change" (seed: Int) {
+  var rng = random.new(seed)
+  var (tree, model) = random_tree(edit rng)
+  var run = tree.start(permitted: [], quota: 999)
+  after_each_change(
+    edit rng,
+    edit run,
+    edit model,
+    (now, expected) => expect_same_survivors(now, expected),
+  )
+}
+
+test "no outcome differs outside the permitted folders, unless an escape says so" (seed: Int) {
+  var rng = random.new(seed)
+  var (tree, model) = random_tree(edit rng)
+  permitted = random_permitted(edit rng, edit model)
+  ledger = Ledger { start: picture_of(model), permitted: permitted.map(paths => paths.1) }
+  var run = tree.start(permitted.map(paths => paths.0[..]), 999)
+  after_each_change(edit rng, edit run, edit model, (now, _) => {
+    escapes = now.report().escapes
+    for outcome in now.survivors() {
+      var picture = Picture()
+      add_picture(outcome.tree, "/", edit picture)
+      for change in differences(ledger.start, picture) {
+        path = change.path()
+        expect not ledger.forbids(path) or escapes.any(escape => is_under(path, escape.real_path))
+      }
+    }
+  })
+}
+
+// Returns the bytes of each file that's where it was saved, and as it was saved.
+fn saved_files(model: Model) -> Map<Text, List<u8>> {
+  var saved = Map<Text, List<u8>>()
+  for path, entry in model.entries {
+    :file(file) = entry.shape else continue
+    if model.saved_entries.get(path)?.shape == entry.shape
+        and model.saved_files[file] == (model.files[file], model.files[file].size) {
+      saved[path] = model.files[file]
+    }
+  }
+
+  saved
+}
+
+test "a saved file is whole and in its place, until it's written, moved or deleted" (seed: Int) {
+  var rng = random.new(seed)
+  var (tree, model) = random_tree(edit rng)
+  var run = tree.start(permitted: [], quota: 999)
+  after_each_change(edit rng, edit run, edit model, (now, expected) => {
+    for outcome in now.survivors() {
+      for path, bytes in saved_files(expected) { expect outcome.tree.read(path) == bytes }
+    }
+  })
 }
