@@ -9,7 +9,7 @@ pub type SurvivingBytes = saved | torn | latest
 
 pub type Disk {
   journal: Journal,
-  // A file is only here if it's been made or written since its bytes were saved.
+  // A file is only here if it's been written since its bytes were saved.
   undos: Map<NodeId, Undo> = Map(),
 }
 
@@ -20,12 +20,12 @@ pub fn Disk.new(store: Store) -> Disk { Disk { journal: Journal.new(store) } }
 pub fn Disk.observe(edit self, store: Store, effect: Effect) {
   @journal.observe(store, effect)
   match effect {
-    :add(addition) => if addition.content is :file(_) {
+    :add(addition) => if addition.content.size() > 0 {
       @undos[NodeId(store.next_id + addition.below.size)] = Undo.new([])
     }
     :splice(splice) => {
       latest = store.bytes_of(splice.file)
-      @undos.get_or_insert(splice.file, Undo.new(latest)).observe(latest, splice)
+      @undos.get_or_insert_by(splice.file, () => Undo.new(latest)).observe(latest, splice)
     }
     :remove(ids) => for id in ids { @observe_removal(store, id) }
     :move(_, to) => if store.at(to) is some(replaced) { @observe_removal(store, replaced) }

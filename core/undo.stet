@@ -29,15 +29,23 @@ pub fn Undo.observe(edit self, latest: [u8], splice: Splice) {
 fn Undo.keep(edit self, latest: [u8], from: Size, to: Size) {
   if from >= to { return }
   for number in from / block_size..to.ceil_div(block_size) {
-    if @blocks.has(number) { continue }
-    @blocks[number] = copy latest[number * block_size..min((number + 1) * block_size, @saved_size)]
+    if not @blocks.has(number) { @blocks[number] = copy @block_of(latest, number) }
   }
 }
 
+// Returns the saved bytes of a block that hasn't been written or cut.
+fn Undo.block_of(self, latest: [u8], number: Size) -> [u8] {
+  latest[number * block_size..min((number + 1) * block_size, @saved_size)]
+}
+
 pub fn Undo.saved(self, latest: [u8]) -> List<u8> {
-  List.filled_by(@saved_size, at => {
-    if @blocks.get(at / block_size) is some(block) { block[at % block_size] } else { latest[at] }
-  })
+  var bytes = List<u8>()
+  while bytes.size < @saved_size {
+    number = bytes.size / block_size
+    bytes.extend(@blocks.get(number) else @block_of(latest, number))
+  }
+
+  bytes
 }
 
 // Returns the file as a power cut leaves it halfway through its writes. Its cuts have all happened.

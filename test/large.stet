@@ -70,6 +70,7 @@ fn deep_folders(depth: Size) {
   run.make_folders(bottom)
   run.write("{bottom}/file", "x")
   confirm(run.report().changes.size == depth + 2)
+  confirm(run.survivors()[5].tree.read("{bottom}/file") == "x".bytes)
   run.remove_tree("/app")
   confirm(run.report().changes.is_empty())
 }
@@ -83,6 +84,50 @@ fn long_chain_of_links(count: Size) {
   run.make_link("/app/{count}", "0")
   _ = run.read("/app/0") catch error { return confirm(error.reason == :link_loop) }
   confirm(false)
+}
+
+fn many_synced_files(old_count: Size, count: Size) {
+  var tree = Tree.new()
+  for n in 0..old_count { tree.add_file("/app/{n}", "data") }
+  var run = start(tree)
+  for n in old_count..old_count + count {
+    run.write("/app/{n}", "data")
+    run.sync("/app/{n}")
+    run.sync("/app")
+  }
+
+  confirm(run.survivors().all(outcome => outcome.tree.used_space() == 4 * (old_count + count)))
+}
+
+// Each record is appended, counted in the file's first byte, and synced.
+fn many_synced_appends(count: Size) {
+  var run = start(Tree.new())
+  log = run.open("/log", :create)
+  run.sync("/")
+  for n in 0..count {
+    run.append(log, "0123456789")
+    run.write_at(log, 0, [u8.wrap(n)])
+    run.sync_handle(log)
+  }
+
+  confirm(run.survivors().all(outcome => outcome.tree.read("/log") == run.tree.read("/log")))
+}
+
+fn many_unsynced_changes(count: Size) {
+  var tree = Tree.new()
+  for n in 0..count { tree.add_file("/app/{n}", "data") }
+  var run = start(tree)
+  for n in 0..count { run.write("/app/{n}", "longer") }
+  run.remove_tree("/app")
+  confirm(run.survivors().map(outcome => outcome.tree.used_space() / count) == [4, 3, 6, 0, 0, 0])
+}
+
+fn one_large_torn_file(size: Size) {
+  var tree = Tree.new()
+  tree.add_file("/app/db", "a".repeat(size))
+  var run = start(tree)
+  run.write_at(run.open("/app/db", :update), 0, "b".repeat(size))
+  confirm(run.survivors()[1].tree.read("/app/db").find('a') == size / 2)
 }
 
 fn timed(title: Str, work: fn() fails faketree.Error) {
@@ -99,4 +144,8 @@ fn main() {
   timed("1,000,000 cuts", () => many_cuts(1_000_000))
   timed("5,000 levels of folders", () => deep_folders(5000))
   timed("200,000 links in a chain", () => long_chain_of_links(200_000))
+  timed("20,000 synced files among 200,000", () => many_synced_files(200_000, 20_000))
+  timed("1,000,000 synced appends", () => many_synced_appends(1_000_000))
+  timed("200,000 unsynced changes", () => many_unsynced_changes(200_000))
+  timed("a torn file of 50 MB", () => one_large_torn_file(50_000_000))
 }

@@ -4,11 +4,11 @@ import tasks
 
 const quota = 1_000_000
 
-// Makes 300 rounds of calls on one run, with memory for about 30 times its quota.
-fn repeat_in_little_memory(round: fn(edit Run, Str) fails Error) {
+// Makes many rounds of calls on one run, with memory for about 30 times its quota.
+fn repeat_in_little_memory(round: fn(edit Run, Str) fails Error, count: Size = 300) {
   tasks.isolated(limits: tasks.Limits { memory: 30 * quota }, () => {
     var run = Tree.new().start(permitted: ["/"], quota: quota)
-    for number in 0..300 { round(edit run, "/{number}") }
+    for number in 0..count { round(edit run, "/{number}") }
   })
 }
 
@@ -58,6 +58,37 @@ fn fill_and_free(edit run: Run, path: Str, freeing: Freeing) {
 test "however space is freed, its memory is too" {
   freeing = each(Freeing.all)
   repeat_in_little_memory((run, path) => fill_and_free(edit run, path, freeing))
+}
+
+test "a file that's made and removed with no sync gives its memory back" {
+  bytes = "x".repeat(quota)
+  repeat_in_little_memory(count: 5000, round: (run, _) => {
+    run.write("/file", bytes)
+    run.remove("/file")
+  })
+}
+
+type Ending = remove | replace | close_once_deleted
+
+test "saved bytes give their memory back once their name can't return" {
+  ending = each(Ending.all)
+  is_name_saved = each(false, true)
+  repeat_in_little_memory((run, path) => {
+    file = run.open(path, :create_new)
+    run.resize(file, quota)
+    run.sync_handle(file)
+    if is_name_saved { run.sync("/") }
+    run.resize(file, 0)
+    if ending == :close_once_deleted { run.remove(path) }
+    run.close(file)
+    if ending == :remove { run.remove(path) }
+    if ending == :replace {
+      run.write("/draft", "")
+      run.rename("/draft", path)
+    }
+
+    expect run.free_space() == quota
+  })
 }
 
 // If each call still looked at the spent faults, this would run out of time.
