@@ -1,5 +1,5 @@
 # faketree
-An in-memory file system for testing an installer, an exporter or a cleanup routine. It has folders, files, symbolic links, open handles, read-only entries, a quota and scripted errors. Afterward it reports what the code changed, what it left open, and whether it wrote anywhere that it wasn't permitted to.
+An in-memory file system for testing an installer, an exporter or a cleanup routine. It has folders, files, symbolic links, open handles, read-only entries, a quota, scripted errors and power cuts. Afterward it reports what the code changed, what it left open, whether it wrote anywhere that it wasn't permitted to, and what would survive a loss of power.
 
 Add it to your project with `stet add DIR scope/faketree`, where DIR is this folder. It needs no grants.
 
@@ -39,7 +39,7 @@ test "the disk fills up at the second write" {
 
 **A write outside the permitted folders isn't refused.** It goes through, as it would on a real disk, so end a test with `expect run.report().is_clean()`.
 
-The fake doesn't intercept std's `io`. Code that also has to run on a real disk reaches files through a port of its own, and the test provides that port from a Run. demo/ does this for an installer, in about 20 lines (demo/fake_storage.stet). Build it with `stet build demo/main.stet -o tmp/demo`, and run tmp/demo to see four reports.
+The fake doesn't intercept std's `io`. Code that also has to run on a real disk reaches files through a port of its own, and the test provides that port from a Run. demo/ does this for an installer, in about 20 lines (demo/fake_storage.stet), and demo/main.tests cuts its power. Build it with `stet build demo/main.stet -o tmp/demo`, and run tmp/demo to see four reports.
 
 ## The calls
 Paths are resolved as on Linux. A refused call fails with `Error { operation, path, reason }`. The comment on each call has its details.
@@ -51,9 +51,11 @@ Paths are resolved as on Linux. A refused call fails with `Error { operation, pa
 | Read, on either | `read`, `list`, `stat`, `stat_no_follow`, `read_link`, `real_path` |
 | Change entries | `write`, `make_folder`, `make_folders`, `make_link`, `rename`, `remove`, `remove_folder`, `remove_tree` |
 | Use a handle | `open(path, mode)`, `read_at`, `write_at`, `append`, `resize`, `size`, `close` |
+| Save to the disk | `sync(path)`, `sync_handle(handle)` |
 | Measure space | `run.tree.used_space()`, `run.free_space()` |
 | Script an error | `run.script(Fault { reason, operations, path, after, times })`, where each field is optional |
 | Judge the run | `run.report()`, which also prints |
+| See what a power cut would leave | `run.survivors()` |
 
 For a scripted error, a deleted file that's still open is at the real path that it had when it lost its name.
 
@@ -66,13 +68,58 @@ The modes of `open` are `:read`, `:update`, `:open_or_create`, `:create` and `:c
 | `escapes` | Each change that a call made outside, even if it was undone, with the links that it went through |
 | `open_handles` | Each handle that wasn't closed, and where its file is now |
 | `unused_faults` | Each scripted error that never struck |
+| `power_cut` | The error of the call that a power cut struck, or none |
 
-`is_clean()` says that there are no forbidden changes, escapes or open handles.
+`is_clean()` says that there are no forbidden changes, escapes or open handles. After a power cut, open handles don't count.
+
+## Power cuts
+Script the reason `:power_cut`, and once it has struck, every later call gives it too, even `close`. This test cuts the power at each call in turn, until a run gets to its end:
+
+```stet
+fn upgrade(edit files: Run) {
+  files.write("/app/draft", "version 2")
+  files.sync("/app/draft")  // Without this, the test finds "" or "vers" at /app/tool.
+  files.rename("/app/draft", "/app/tool")
+  files.sync("/app")
+}
+
+test "wherever the power is cut, the program is whole" {
+  var tree = Tree.new()
+  tree.add_file("/app/tool", "version 1")
+
+  var after = 0
+  loop {
+    var run = tree.start(permitted: ["/app"], quota: 1000)
+    run.script(Fault { reason: :power_cut, after })
+    upgrade(edit run) catch Error { reason: :power_cut, .. } {}
+
+    is_finished = run.report().power_cut is none
+    for outcome in run.survivors() {
+      program = outcome.tree.read("/app/tool").utf8_lossy()
+      expect program == "version 2" or (program == "version 1" and not is_finished)
+    }
+
+    if is_finished { break }
+    after += 1
+  }
+}
+```
+
+A run's tree is all saved when it starts. After that, only `sync` and `sync_handle` save anything, and scripts know both as `:sync`.
+- **Syncing a file** saves its bytes, and not its name. Any open handle will do. A new file's saved bytes are empty, and saved bytes follow their file through renames.
+- **Syncing a folder** saves every name in the tree, and no bytes, if that folder has itself gained, lost or replaced an entry since names were last saved. Otherwise it saves nothing.
+
+`run.survivors()` gives six outcomes of losing power now, whether or not a cut has struck. Each has `names`, `bytes` and a `tree` that's ready for a second run. Names are `:saved` in the first three and `:latest` in the rest, and within each three, every file's bytes are `:saved`, `:torn` and `:latest`.
+- With saved names, entries are where they were when names were last saved, so one that was deleted since comes back. The tree may then be over the quota, which only the next `start` checks.
+- A torn file has its saved bytes, cut to the smallest size that it has had since (`write` and `:create` empty it first). Of the offsets where its latest bytes differ from those or go beyond them, the first half are then written.
+
+**A real disk can leave other mixes,** such as one file's latest bytes beside another's saved ones, the end of a write without its start, or only some of the new names. So code that passes all six can still be wrong. In particular, sync each folder that you change, though here one sync saves every name.
 
 ## Limits
 - A run refuses another run's handle as `:closed`. But two runs that made the same calls can't be told apart, so it may take the handle for one of its own that was opened by the same path, if both may write or neither may.
 - `make_folders` doesn't go back up from a missing folder. If there's no bin, `make_folders("bin/../lib")` gives `:missing`, where `mkdir -p` makes both.
 - The zeros of a gap take real memory. So under a huge quota, a huge `resize` or offset stops the test for lack of it.
+- What could survive a power cut takes memory too, though no space: saved bytes that were overwritten, until their file is synced, and a deleted file whose name was saved, until names are saved again. `survivors()` makes six whole trees.
 
 ## What's proved
 - **Refusals.** A refused call leaves the tree and its handles as they were, whether it was refused by a rule or by a script.

@@ -17,5 +17,6 @@ fn carry_out_on(edit run: Run, request: Request) {
     :write(path, bytes) => run.write(path, bytes)
     :rename(from, to) => run.rename(from, to)
     :remove(path) => run.remove(path)
+    :sync(path) => run.sync(path)
   }
 }

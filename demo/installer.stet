@@ -1,7 +1,12 @@
 // The code under test. It knows nothing of the fake, and reaches files through a port of its own.
 // In production, that port's provider would call std's `io`.
 
-pub type Request = make_folders(Text) | write(Text, List<u8>) | rename(Text, Text) | remove(Text)
+pub type Request =
+  | make_folders(Text)
+  | write(Text, List<u8>)
+  | rename(Text, Text)
+  | remove(Text)
+  | sync(Text)
 
 pub port Storage {
   carry_out(request: Request) keeps within forever -> done | refused(Text)
@@ -9,17 +14,27 @@ pub port Storage {
 
 pub data InstallFailed { why: Text }
 
-// Installs a program and its settings. The old program keeps working unless the new one is whole.
+// Installs a program and its settings. Even if the power is cut, each is whole: the old one or the
+// new.
 pub fn install(folder: Str, program: [u8]) {
   ask(:make_folders("{folder}/conf"))
-  ask(:write("{folder}/conf/settings", copy "color = auto".bytes))
+  save("{folder}/conf", "settings", "color = auto")
+  save(folder, "tool", program)
+}
 
-  draft = "{folder}/tool.new"
-  ask(:write(draft, copy program))
-  ask(:rename(draft, "{folder}/tool")) catch failure {
+// The draft is synced before it's renamed, or its name could be saved without its bytes.
+fn save(folder: Str, name: Str, bytes: [u8]) {
+  draft = "{folder}/{name}.new"
+  ask(:write(draft, copy bytes))
+  {
+    ask(:sync(draft))
+    ask(:rename(draft, "{folder}/{name}"))
+  } catch failure {
     ask(:remove(draft))
     fail failure
   }
+
+  ask(:sync(folder))
 }
 
 fn ask(request: Request) {

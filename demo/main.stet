@@ -1,9 +1,9 @@
 // Tries an installer on four machines, and prints what it did to each.
-import faketree { Fault, Report, Tree }
+import faketree { Fault, Outcome, Report, Tree }
 import ./fake_storage { FakeStorage }
 import ./installer { Storage }
 
-data Trial { failure: Text?, report: Report }
+data Trial { failure: Text?, report: Report, survivors: List<Outcome> }
 
 fn machine() -> Tree {
   var tree = Tree.new()
@@ -21,7 +21,7 @@ fn try_install(tree: Tree, quota: Size = 1000, fault: Fault? = none) -> Trial {
     installer.install("/opt/tool", "version 2") catch e { failure = e.why }
   }
 
-  Trial { failure, report: storage.run.report() }
+  Trial { failure, report: storage.run.report(), survivors: storage.run.survivors() }
 }
 
 fn print(title: Str, trial: Trial) {
@@ -33,7 +33,8 @@ fn print(title: Str, trial: Trial) {
 fn main() {
   print("An ordinary machine", try_install(machine()))
   print("A disk that's nearly full", try_install(machine(), quota: 40))
-  print("A rename that fails", try_install(machine(), fault: Fault { operations: [:rename] }))
+  last_rename = Fault { operations: [:rename], path: "/opt/tool/tool" }
+  print("A rename that fails", try_install(machine(), fault: last_rename))
 
   var trapped = machine()
   trapped.add_link("/opt/tool/conf", "/etc")

@@ -7,10 +7,51 @@ test "an ordinary install stays in its folder" {
     == [:added("/opt/tool/conf"), :added("/opt/tool/conf/settings"), :modified("/opt/tool/tool")]
 }
 
-test "whichever call fails, the old program stays and no draft is left" {
-  trial = try_install(machine(), fault: Fault { after: each(0..4) })
+const calls_in_an_install = 9
+
+test "whichever call fails before the last sync, the old program stays and no draft is left" {
+  trial = try_install(machine(), fault: Fault { after: each(0..calls_in_an_install - 1) })
   expect trial.failure is not none and trial.report.unused_faults.is_empty()
-  expect trial.report.changes.all(change => change.path().starts_with("/opt/tool/conf"))
+  expect trial.report.changes.all(
+    change => change.path() is "/opt/tool/conf" | "/opt/tool/conf/settings"
+  )
+}
+
+test "if the last sync fails, the installer says so, though the new program is in place" {
+  trial = try_install(machine(), fault: Fault { after: calls_in_an_install - 1 })
+  expect trial.failure == "sync /opt/tool: the device failed"
+  expect trial.report.changes == try_install(machine()).report.changes
+}
+
+// Returns the program and the settings that a tree has.
+fn installed_on(tree: Tree) -> (Text, Text?) {
+  settings = "/opt/tool/conf/settings"
+  (
+    tree.read("/opt/tool/tool").utf8_lossy(),
+    if tree.stat(settings) is none { none } else { tree.read(settings).utf8_lossy() },
+  )
+}
+
+test "wherever the power is cut, each file is whole, and installing again finishes the job" {
+  var tree = machine()
+  if each(false, true) { tree.add_file("/opt/tool/conf/settings", "color = never") }
+  (old_program, old_settings) = installed_on(tree)
+  after = each(0..=calls_in_an_install)
+  trial = try_install(tree, fault: Fault { reason: :power_cut, after })
+  expect trial.report.is_clean()
+    and (trial.report.power_cut is none) == (after == calls_in_an_install)
+
+  for outcome in trial.survivors {
+    (program, settings) = installed_on(outcome.tree)
+    is_done = program == "version 2" and settings == "color = auto"
+    is_usable = program == old_program and (settings == old_settings or settings == "color = auto")
+    expect is_done or (is_usable and trial.failure is not none)
+
+    for again in try_install(outcome.tree).survivors {
+      expect installed_on(again.tree) == ("version 2", "color = auto")
+      expect again.tree.list("/opt/tool") == ["conf", "tool"]
+    }
+  }
 }
 
 test "the installer is caught writing through a link" {

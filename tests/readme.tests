@@ -1,4 +1,4 @@
-// The example in README.md.
+// The examples in README.md.
 import faketree { Error, Fault, Run, Tree }
 
 fn install(edit files: Run) {
@@ -29,4 +29,32 @@ test "the disk fills up at the second write" {
   run.script(Fault { reason: :full, operations: [:write], after: 1 })
   expect install(edit run) fails Error { reason: :full, .. }
   expect run.report().is_clean() and run.tree.list("/opt/app") == ["conf", "tool"]
+}
+
+fn upgrade(edit files: Run) {
+  files.write("/app/draft", "version 2")
+  files.sync("/app/draft")  // Without this, the test finds "" or "vers" at /app/tool.
+  files.rename("/app/draft", "/app/tool")
+  files.sync("/app")
+}
+
+test "wherever the power is cut, the program is whole" {
+  var tree = Tree.new()
+  tree.add_file("/app/tool", "version 1")
+
+  var after = 0
+  loop {
+    var run = tree.start(permitted: ["/app"], quota: 1000)
+    run.script(Fault { reason: :power_cut, after })
+    upgrade(edit run) catch Error { reason: :power_cut, .. } {}
+
+    is_finished = run.report().power_cut is none
+    for outcome in run.survivors() {
+      program = outcome.tree.read("/app/tool").utf8_lossy()
+      expect program == "version 2" or (program == "version 1" and not is_finished)
+    }
+
+    if is_finished { break }
+    after += 1
+  }
 }
