@@ -38,7 +38,9 @@ fn ScriptedFault.is_due(self) -> Bool { @passed >= @fault.after and @fault.times
 
 // Fails if a fault strikes a call that lands there, and otherwise counts the call.
 fn Run.admit(edit self, call: Call, landing: Landing) fails Error {
-  claim identical(@tree, old @tree) and identical(@judge, old @judge)
+  claim identical(@tree, old @tree)
+    and identical(@judge, old @judge)
+    and identical(@disk, old @disk)
 
   var matching = List<Int>()
   for index, scripted in @faults {

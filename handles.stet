@@ -107,6 +107,11 @@ pub fn Run.resize(edit self, handle: Handle, size: Size) fails Error {
 // Saves the bytes of a handle's file, and not its name. The handle needn't be one that may write.
 pub fn Run.sync_handle(edit self, handle: Handle) fails Error {
   claim if (old self).is_stray(handle) { fails Error { reason: :closed, .. } }
+  claim identical(@tree, old @tree) and identical(@judge, old @judge)
+  claim if succeeds {
+    @tree.store.handles.get(handle) is some(opening)
+      and @disk.has_synced(@tree.store, opening.file, old @disk)
+  }
 
   file = @use_handle(:sync, handle)
   @disk.sync(@tree.store, file)

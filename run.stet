@@ -14,10 +14,10 @@ pub unique type Run {
   power_cut: Error? = none,
 }
   claim @tree.store.used <= @quota
-  // A refused operation leaves the tree unchanged.
+  // A refused operation leaves the tree unchanged, and saves nothing.
   claim every method {
     if fails {
-      identical(@tree, old @tree) and identical(@judge, old @judge)
+      identical(@tree, old @tree) and identical(@judge, old @judge) and identical(@disk, old @disk)
     }
   }
   // No call changes anything outside the permitted folders, unless an escape says so. That holds of
@@ -41,6 +41,26 @@ pub unique type Run {
     every handle, _ in @tree.store.handles {
       @bytes_behind(handle) == (old self).bytes_behind(handle)
     }
+  }
+  claim @disk.fits(@tree.store)
+  // Only a sync saves anything.
+  claim every method except [sync, sync_handle] {
+    identical(@disk.saved_names(), (old @disk).saved_names())
+      and @disk.keeps_saved_bytes(@tree.store, old @disk, old @tree.store, synced: none)
+  }
+  // A file that's saved stays saved until it's written, moved or deleted. `perform` says which file
+  // a write unsettles.
+  claim every method except [write, open, write_at, append, resize, write_through, perform] {
+    every address: Address {
+      if (old self).is_settled(address.names)
+          and @tree.store.entry(address.names) == (old @tree.store).entry(address.names) {
+        @is_settled(address.names)
+      }
+    }
+  }
+  // Nothing outside the permitted folders is unsaved, unless an escape says so.
+  claim every address: Address {
+    @judge.covers(spelled(address.names)) or @is_settled(address.names)
   }
   // Once the power is cut it stays cut, and each call is refused for that before a fault sees it.
   claim every pub method except [script, free_space, report, survivors] {
@@ -66,7 +86,10 @@ pub fn Tree.start(self, permitted: [Str], quota: Size) -> Run fails Error {
     result.tree.store.handles.is_empty() and result.quota == quota
   }
 
-  claim if succeeds { result.judge.escapes.is_empty() }
+  claim if succeeds { result.judge.escapes.is_empty() and result.power_cut is none }
+  claim if succeeds {
+    every address: Address { result.is_settled(address.names) }
+  }
 
   var tree = copy self
 
@@ -193,6 +216,11 @@ pub fn Run.rename(edit self, from: Str, to: Str) fails Error {
 // every name in the tree, but only if that folder has itself gained, lost or replaced an entry
 // since names were last saved.
 pub fn Run.sync(edit self, path: Str) fails Error {
+  claim identical(@tree, old @tree) and identical(@judge, old @judge)
+  claim if succeeds {
+    @disk.has_synced(@tree.store, lookup.find(@tree.store, path), old @disk)
+  }
+
   call = @begin(:sync, path)
   id = @tree.find(call, :follow)
   @look(call, :follow)
@@ -222,6 +250,19 @@ fn Run.perform(edit self, call: Call, take plan: Plan) fails Error {
   }
 
   claim if old plan.effect is not :move(_, _) { @judge.itemizes(old @tree, @tree) }
+  claim every address: Address {
+    if (old self).is_settled(address.names) {
+      @is_settled(address.names) or (old @tree.store).may_change(old plan.effect, address.names)
+    }
+  }
+
+  claim every address: Address {
+    if old plan.effect is not :splice(_)
+        and (old self).is_settled(address.names)
+        and @tree.store.entry(address.names) == (old @tree.store).entry(address.names) {
+      @is_settled(address.names)
+    }
+  }
 
   Plan { effect, links } = take plan
   if @tree.store.refusal(effect) is some(reason) { fail call.error(reason) }

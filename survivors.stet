@@ -15,6 +15,26 @@ pub data Outcome { names: SurvivingNames, bytes: SurvivingBytes, tree: Tree }
 // A torn file has its saved bytes, cut to the smallest size that it has had since. Of the offsets
 // where its latest bytes differ from those or go beyond them, the first half are then written.
 pub fn Run.survivors(self) -> List<Outcome> {
+  claim result.size == 6
+  claim every index, outcome in result {
+    outcome.names == SurvivingNames.all[index / 3]
+      and outcome.bytes == SurvivingBytes.all[index % 3]
+  }
+
+  claim every outcome in result { @may_leave(outcome) }
+
+  // What's saved, and hasn't been touched since, is whole and in its place in every outcome.
+  claim every outcome in result {
+    every address: Address {
+      if @is_settled(address.names) {
+        not differ_at(@tree.store, outcome.tree.store, address.names)
+      }
+    }
+  }
+
+  // Outside the permitted folders, no outcome differs from the start, unless an escape says so.
+  claim every outcome in result { @judge.explains(@tree_at_start, outcome.tree) }
+
   [
     @outcome(:saved, :saved),
     @outcome(:saved, :torn),
@@ -26,5 +46,21 @@ pub fn Run.survivors(self) -> List<Outcome> {
 }
 
 fn Run.outcome(self, names: SurvivingNames, bytes: SurvivingBytes) -> Outcome {
+  claim result.names == names and result.bytes == bytes and @may_leave(result)
+  claim every address: Address {
+    if @is_settled(address.names) { not differ_at(@tree.store, result.tree.store, address.names) }
+  }
+
+  claim @judge.explains(@tree_at_start, result.tree)
+
   Outcome { names, bytes, tree: Tree { store: @disk.survivor(@tree.store, names, bytes) } }
 }
+
+// Whether an outcome has the names and the bytes that it says, and nothing open.
+spec fn Run.may_leave(self, outcome: Outcome) -> Bool {
+  left = outcome.tree.store
+  @disk.has_names(@tree.store, outcome.names, left)
+    and every file, _ in left.nodes { @disk.has_bytes(@tree.store, outcome.bytes, left, file) }
+}
+
+spec fn Run.is_settled(self, names: [Text]) -> Bool { @disk.is_settled(@tree.store, names) }

@@ -42,6 +42,82 @@ spec fn stays_within(effect: Effect, before: Store, after: Store) -> Bool {
   }
 }
 
+// Whether an effect takes an entry's name away.
+pub spec fn Store.removes(self, effect: Effect, id: NodeId) -> Bool {
+  (effect is :remove(ids) and ids.has(id)) or (effect is :move(_, to) and @at(to) == id)
+}
+
+// Whether an effect takes an entry from its place.
+pub spec fn Store.displaces(self, effect: Effect, id: NodeId) -> Bool {
+  @removes(effect, id) or (effect is :move(moved, _) and moved == id)
+}
+
+// Whether an effect leaves an entry with neither a name nor a handle.
+pub spec fn Store.frees(self, effect: Effect, id: NodeId) -> Bool {
+  @removes(effect, id) and @nodes.get(id)?.open_count == 0
+}
+
+// Whether just the entries that an effect frees are gone, only those that it displaces have left
+// their places, and any others are new.
+spec fn moves_only(effect: Effect, before: Store, after: Store) -> Bool {
+  before.next_id <= after.next_id and every id: NodeId {
+    if before.nodes.has(id) {
+      after.nodes.has(id) != before.frees(effect, id)
+        and (after.place(id) == before.place(id) or before.displaces(effect, id))
+    } else {
+      not after.nodes.has(id) or Int(id) >= before.next_id
+    }
+  }
+}
+
+// Whether all entries but one are there or not as they were, and in the same places.
+spec fn keeps_places_but(id: NodeId, before: Store, after: Store) -> Bool {
+  after.next_id == before.next_id and every other: NodeId {
+    other == id
+      or (after.nodes.has(other) == before.nodes.has(other)
+        and after.place(other) == before.place(other))
+  }
+}
+
+// Whether the last new entry has an addition's content, and the others are folders.
+spec fn adds_only(addition: Addition, before: Store, after: Store) -> Bool {
+  after.next_id == before.next_id + addition.below.size + 1 and every id: NodeId {
+    if Int(id) == after.next_id - 1 {
+      after.nodes.get(id)?.content == addition.content
+    } else {
+      before.nodes.has(id) or not after.nodes.has(id) or after.nodes[id].content is :folder
+    }
+  }
+}
+
+// Whether `after` is what an effect makes of `before`, for code that's shown the effect beforehand.
+pub spec fn follows(effect: Effect, before: Store, after: Store) -> Bool {
+  stays_within(effect, before, after) and follows_by_id(effect, before, after) and match effect {
+    :add(addition) => adds_only(addition, before, after)
+    :splice(splice) => after.next_id == before.next_id
+      and is_spliced(
+        before.held_by(splice.file),
+        after.held_by(splice.file),
+        splice.size,
+        splice.at,
+        splice.bytes,
+      )
+    :remove(_) | :move(_, _) | :leave(_) => after.next_id == before.next_id
+  }
+}
+
+// Whether each entry that an effect doesn't free is still what it was, apart from what it moves or
+// splices.
+pub spec fn follows_by_id(effect: Effect, before: Store, after: Store) -> Bool {
+  moves_only(effect, before, after) and every id, now in after.nodes {
+    if before.nodes.get(id) is some(was) {
+      now.is_read_only == was.is_read_only
+        and is_same_sort(was.content, now.content)
+        and (now.content == was.content or (effect is :splice(splice) and splice.file == id))
+    }
+  }
+}
+
 // Whether each real path has the same entry in both, or none in either.
 spec fn has_same_entries(before: Map<NodeId, Node>, after: Map<NodeId, Node>) -> Bool {
   every address: Address {
@@ -76,7 +152,7 @@ spec fn is_place(place: Place?, folder: NodeId, name: Text) -> Bool {
   place is some(known) and known.folder == folder and known.name == name
 }
 
-spec fn Store.place(self, id: NodeId) -> Place? { (try @nodes.get(id)).place }
+pub spec fn Store.place(self, id: NodeId) -> Place? { (try @nodes.get(id)).place }
 
 spec fn is_leaf(nodes: Map<NodeId, Node>, entry: NodeId?) -> Bool {
   if entry is some(id) and nodes.get(id) is some(node) { node.children.is_empty() } else { true }
@@ -99,6 +175,23 @@ proof fn leaf_has_one_path(
   if names.size > 0 {
     leaf_has_one_path(before, after, place, names[..names.size - 1])
   }
+}
+
+// An entry that has nothing in it is no longer at its path once it's unlinked, and others stay.
+proof fn unlinked_leaf_has_no_path(
+  before: Store,
+  after: Map<NodeId, Node>,
+  id: NodeId,
+  names: [Text],
+) {
+  require is_leaf(before.nodes, id)
+    and relinks_only(before.nodes, after, before.place(id), before.place(id))
+  require before.place(id) is some(lost) and entry_at(after, lost) is none
+
+  claim entry_by(after, names) == if before.entry(names) == id { none } else { before.entry(names) }
+
+  if before.place(id) is some(place) { leaf_has_one_path(before.nodes, after, place, names) }
+  if before.entry(names) == id { up_undoes_down(before, names, id) }
 }
 
 // A path that doesn't go through either end of a move leads where it did.
@@ -128,4 +221,13 @@ proof fn move_has_two_ends(before: Store, after: Store, id: NodeId, to: Place, n
       before.is_target(:move(id, to), names)
     }
   }
+}
+
+// Whether `after` is `before` with one of a file's handles closed.
+pub spec fn follows_close(file: NodeId, before: Store, after: Store) -> Bool {
+  keeps_places_but(file, before, after)
+    and keeps_looks(before.nodes, after.nodes)
+    and after.place(file) == before.place(file)
+    and before.nodes.get(file) is some(was)
+    and after.nodes.has(file) == (was.place is not none or was.open_count > 1)
 }

@@ -45,6 +45,14 @@ spec fn raised(nodes: Map<NodeId, Node>, ranks: [Rank], top: NodeId, amount: Int
   })
 }
 
+// The same ranks, for a store that has given out more ids.
+spec fn padded(ranks: [Rank], count: Int) -> [Rank] {
+  claim if count >= ranks.size { result.size == count }
+  claim every id: NodeId { rank_of(result, id) == rank_of(ranks, id) }
+
+  ranks + range_list(ranks.size, max(count, ranks.size)).map(_ => Rank { value: 0 })
+}
+
 proof fn unlinking_puts_nothing_within(
   before: Map<NodeId, Node>,
   after: Map<NodeId, Node>,

@@ -316,6 +316,9 @@ pub fn Store.apply(edit self, take effect: Effect) {
     )
   }
 
+  claim follows(old effect, old self, self)
+  claim if old effect is :splice(_) { has_same_entries(old @nodes, @nodes) }
+
   // No real path changes, other than those that the effect is about.
   claim every address: Address {
     if differ_at(old self, self, address.names) { (old self).may_change(old effect, address.names) }
@@ -335,8 +338,20 @@ fn Store.remove(edit self, ids: List<NodeId>) {
   claim @used <= old @used
   claim keeps_open_files(old @nodes, @nodes) and keeps_looks(old @nodes, @nodes)
   claim stays_within(:remove(ids), old self, self)
+  claim moves_only(:remove(ids), old self, self)
 
-  for id in ids {
+  for done, id in ids {
+    invariant @next_id == old @next_id
+    invariant every other: NodeId {
+      if (old @nodes).get(other) is some(was) {
+        @nodes.has(other) != (ids[..done].has(other) and was.open_count == 0)
+          and (@place(other) == was.place or ids[..done].has(other))
+          and (@nodes.get(other) is none or @nodes[other].open_count == was.open_count)
+      } else {
+        not @nodes.has(other)
+      }
+    }
+
     invariant every other in ids { not @is_pinned(other) }
     invariant @used <= old @used
     invariant keeps_read_only(old @nodes, @nodes)
@@ -354,6 +369,7 @@ fn Store.move(edit self, id: NodeId, to: Place) {
   claim @used <= old @used
   claim keeps_open_files(old @nodes, @nodes) and keeps_looks(old @nodes, @nodes)
   claim stays_within(:move(id, to), old self, self)
+  claim moves_only(:move(id, to), old self, self)
 
   if @at(to) is some(replaced) {
     @unlink(replaced)
@@ -370,6 +386,8 @@ fn Store.add(edit self, take addition: Addition) {
   claim @used == old @used + (old addition).content.size()
   claim keeps_open_files(old @nodes, @nodes) and keeps_looks(old @nodes, @nodes)
   claim stays_within(:add(old addition), old self, self)
+  claim moves_only(:add(old addition), old self, self)
+  claim adds_only(old addition, old self, self)
 
   Addition { place, below, content } = take addition
   var next = place
@@ -380,6 +398,9 @@ fn Store.add(edit self, take addition: Addition) {
     invariant keeps_looks(old @nodes, @nodes) and every id, _ in old @nodes { @nodes.has(id) }
     invariant keeps_last_paths(old @nodes, @nodes)
     invariant stays_within(:add(old addition), old self, self)
+    invariant moves_only(:add(old addition), old self, self)
+    invariant @next_id == old @next_id + count
+    invariant every id, node in @nodes { (old @nodes).has(id) or node.content is :folder }
     invariant every address: Address {
       if @leads_to(address.names, next) {
         (old self).is_on_chain(address.names, old addition, count)
@@ -473,9 +494,11 @@ fn Store.unlink(edit self, id: NodeId) {
         entry_by(old @nodes, address.names)
       }
   } by {
-    leaf_has_one_path(old @nodes, @nodes, (old self).place_of(id), address.names)
-    if (old self).entry(address.names) == id { up_undoes_down(old self, address.names, id) }
+    unlinked_leaf_has_no_path(old self, @nodes, id, address.names)
   }
+
+  claim keeps_places_but(id, old self, self) and @nodes.has(id) == ((old @nodes)[id].open_count > 0)
+  claim @used <= old @used
 
   place = @place_of(id)
   last_path: Text? = if @nodes[id].open_count > 0 { @path_to(place) } else { none }
@@ -484,7 +507,7 @@ fn Store.unlink(edit self, id: NodeId) {
   node.place = none
   node.last_path = last_path
   free_if_unused(edit @nodes, edit @used, id)
-  prove relinks_only(old @nodes, @nodes, place, place)
+  prove relinks_only(old @nodes, @nodes, place, place) and entry_at(@nodes, place) is none
   prove every other, now in @nodes {
     other == id or ((old @nodes).get(other) is some(was) and now.place == was.place)
   }
@@ -499,6 +522,7 @@ fn free_if_unused(edit nodes: Map<NodeId, Node>, edit used: Size, id: NodeId) {
 fn Store.relocate(edit self, id: NodeId, to: Place) {
   proved require @refusal_to_name(to) is none and not @is_pinned(id)
   proved require not lies_within(@nodes, @ranks, to.folder, id)
+  claim keeps_places_but(id, old self, self) and @nodes.has(id) and @used == old @used
   claim relinks_only(old @nodes, @nodes, (old self).place(id), to)
   claim keeps_open_files(old @nodes, @nodes) and keeps_looks(old @nodes, @nodes)
 
@@ -512,7 +536,8 @@ fn Store.relocate(edit self, id: NodeId, to: Place) {
 // A handle's number is never used again, so a stale one can't reach another file.
 pub fn Store.open(edit self, take opening: Opening) -> Handle {
   require @nodes[opening.file].content is :file(_)
-  claim look_the_same(old self, self)
+  claim look_the_same(old self, self) and has_same_entries(old @nodes, @nodes)
+  claim follows(:leave(old opening.file), old self, self)
 
   handle = Handle { number: @next_handle, path: opening.path, can_write: opening.can_write }
   @next_handle += 1
@@ -522,13 +547,13 @@ pub fn Store.open(edit self, take opening: Opening) -> Handle {
 }
 
 pub fn Store.close(edit self, handle: Handle) {
-  claim look_the_same(old self, self)
+  claim look_the_same(old self, self) and has_same_entries(old @nodes, @nodes)
+  claim (old @handles).get(handle) is some(closed) and follows_close(closed.file, old self, self)
 
   opening = @handles.swap_remove(handle) else panic("only an open handle is closed")
   @nodes[opening.file].open_count -= 1
   free_if_unused(edit @nodes, edit @used, opening.file)
   prove relinks_only(old @nodes, @nodes, none, none)
-  prove has_same_entries(old @nodes, @nodes)
 }
 
 pub spec fn Store.bytes_in_files(self) -> Int {

@@ -6,19 +6,47 @@ import ./store { Splice }
 
 pub const block_size = 1024
 
-// What has happened to a file since its bytes were saved. A new file's has the defaults.
+// What has happened to a file since its bytes were saved.
 pub type Undo {
-  saved_size: Size = 0,
+  saved_size: Size,
   // The smallest size that it has had since.
-  smallest_size: Size = 0,
+  smallest_size: Size,
   // The saved bytes of each block that has been written or cut, by the block's number.
   blocks: Map<Int, List<u8>> = Map(),
+  // The saved bytes themselves.
+  pub readonly original: ProofOnly<List<u8>>,
+}
+  claim @smallest_size <= @saved_size and @saved_size == @original.size
+  claim every number, block in @blocks {
+    0 <= number * block_size < @saved_size
+      and block == @original[number * block_size..min((number + 1) * block_size, @saved_size)]
+  }
+
+// Whether each saved byte has either been copied, or is still among a file's latest bytes.
+pub spec fn Undo.fits(self, latest: [u8]) -> Bool {
+  every at, byte in @original {
+    @blocks.has(at / block_size) or (at < @smallest_size and latest.get(at) == byte)
+  }
 }
 
-pub fn Undo.new(saved: [u8]) -> Undo { Undo { saved_size: saved.size, smallest_size: saved.size } }
+// Whether each saved byte that a splice could spoil has been copied.
+pub spec fn Undo.is_ready_for(self, splice: Splice) -> Bool {
+  @smallest_size <= splice.size and every at in 0..@smallest_size {
+    if splice.at <= at < splice.at + splice.bytes.size { @blocks.has(at / block_size) }
+  }
+}
+
+pub fn Undo.new(saved: [u8]) -> Undo {
+  claim result.original == saved and result.fits(saved)
+
+  Undo { saved_size: saved.size, smallest_size: saved.size, original: proof_only(saved) }
+}
 
 // Takes note of a splice that's about to be made to the file's latest bytes.
 pub fn Undo.observe(edit self, latest: [u8], splice: Splice) {
+  proved require @fits(latest)
+  claim @original == old @original and @fits(latest) and @is_ready_for(splice)
+
   cut_to = min(if splice.empties_first { 0 } else { splice.size }, @smallest_size)
   @keep(latest, cut_to, @smallest_size)
   @keep(latest, splice.at, min(splice.at + splice.bytes.size, cut_to))
@@ -27,20 +55,38 @@ pub fn Undo.observe(edit self, latest: [u8], splice: Splice) {
 
 // Copies each block that has an offset in `from..to`, unless it's been copied already.
 fn Undo.keep(edit self, latest: [u8], from: Size, to: Size) {
+  proved require @fits(latest) and to <= @saved_size
+  claim identical(self, Undo { ..old self, blocks: @blocks }) and @fits(latest)
+  claim every number, _ in old @blocks { @blocks.has(number) }
+  claim every at in from..to { @blocks.has(at / block_size) }
+
   if from >= to { return }
   for number in from / block_size..to.ceil_div(block_size) {
+    invariant @fits(latest)
+    invariant every other, _ in old @blocks { @blocks.has(other) }
+    invariant every other in from / block_size..number { @blocks.has(other) }
+
     if not @blocks.has(number) { @blocks[number] = copy @block_of(latest, number) }
   }
 }
 
 // Returns the saved bytes of a block that hasn't been written or cut.
 fn Undo.block_of(self, latest: [u8], number: Size) -> [u8] {
+  proved require @fits(latest) and not @blocks.has(number) and number * block_size < @saved_size
+  claim result == @original[number * block_size..min((number + 1) * block_size, @saved_size)]
+
   latest[number * block_size..min((number + 1) * block_size, @saved_size)]
 }
 
 pub fn Undo.saved(self, latest: [u8]) -> List<u8> {
+  proved require @fits(latest)
+  claim result == @original
+
   var bytes = List<u8>()
   while bytes.size < @saved_size {
+    invariant bytes.size <= @saved_size and bytes == @original[..bytes.size]
+    invariant bytes.size % block_size == 0 or bytes.size == @saved_size
+
     number = bytes.size / block_size
     bytes.extend(@blocks.get(number) else @block_of(latest, number))
   }
@@ -50,6 +96,8 @@ pub fn Undo.saved(self, latest: [u8]) -> List<u8> {
 
 // Returns the file as a power cut leaves it halfway through its writes. Its cuts have all happened.
 pub fn Undo.torn(self, latest: [u8]) -> List<u8> {
+  proved require @fits(latest)
+
   var kept = @saved(latest)
   kept.truncate(@smallest_size)
   half_written(kept, latest)
