@@ -42,6 +42,13 @@ fn Run.admit(edit self, call: Call, landing: Landing) fails Error {
     and identical(@judge, old @judge)
     and identical(@disk, old @disk)
 
+  // Only a fault that strikes with that reason cuts the power.
+  claim if fails error and error.reason == :power_cut {
+    @power_cut == error
+  } else {
+    @power_cut == old @power_cut
+  }
+
   var matching = List<Int>()
   for index, scripted in @faults {
     if scripted.fault.matches(@tree.store, call.operation, landing) { matching.push(index) }
