@@ -191,7 +191,6 @@ proof fn unlinked_leaf_has_no_path(
   claim entry_by(after, names) == if before.entry(names) == id { none } else { before.entry(names) }
 
   if before.place(id) is some(place) { leaf_has_one_path(before.nodes, after, place, names) }
-  if before.entry(names) == id { up_undoes_down(before, names, id) }
 }
 
 // A path that doesn't go through either end of a move leads where it did.

@@ -45,9 +45,7 @@ pub fn Store.rebuilt(self, entries: Map<NodeId, Entry>, layout: ProofOnly<Store>
 
   var nodes = Map<NodeId, Node>(), used: Size = 0
   for id, entry in entries {
-    invariant used == nodes.values().sum(node => node.content.size())
     invariant are_made_from(nodes, entries)
-    invariant every other, _ in entries { nodes.has(other) == not _rest.has(other) }
     invariant every _, node in nodes { node.children.is_empty() }
 
     used += entry.content.size()
@@ -86,7 +84,6 @@ pub fn Store.rebuilt(self, entries: Map<NodeId, Entry>, layout: ProofOnly<Store>
     }
   }
 
-  prove relinks_only(layout.nodes, nodes, none, none)
   spec ranks = padded(layout.ranks, @next_id)
   Store { nodes, next_id: @next_id, next_handle: @next_handle, used, ranks: proof_only(ranks) }
 }

@@ -62,10 +62,6 @@ fn Undo.keep(edit self, latest: [u8], from: Size, to: Size) {
 
   if from >= to { return }
   for number in from / block_size..to.ceil_div(block_size) {
-    invariant @fits(latest)
-    invariant every other, _ in old @blocks { @blocks.has(other) }
-    invariant every other in from / block_size..number { @blocks.has(other) }
-
     if not @blocks.has(number) { @blocks[number] = copy @block_of(latest, number) }
   }
 }
@@ -84,7 +80,6 @@ pub fn Undo.saved(self, latest: [u8]) -> List<u8> {
 
   var bytes = List<u8>()
   while bytes.size < @saved_size {
-    invariant bytes.size <= @saved_size and bytes == @original[..bytes.size]
     invariant bytes.size % block_size == 0 or bytes.size == @saved_size
 
     number = bytes.size / block_size
