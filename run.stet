@@ -249,6 +249,12 @@ fn Run.perform(edit self, call: Call, take plan: Plan) fails Error {
     }
   }
 
+  claim if (old @tree.store).refusal(old plan.effect) is none
+      and (old @tree.store).space_for(old plan.effect) <= (old self).free_space()
+      and (old @faults).is_empty() {
+    succeeds
+  }
+
   claim if old plan.effect is not :move(_, _) { @judge.itemizes(old @tree, @tree) }
   claim every address: Address {
     if (old self).is_settled(address.names) {
