@@ -122,24 +122,29 @@ A run's tree is all saved when it starts. After that, only `sync` and `sync_hand
 - What could survive a power cut takes memory too, though no space: saved bytes that were overwritten, until their file is synced, and a deleted file whose name was saved, until names are saved again. `survivors()` makes six whole trees.
 
 ## What's proved
-- **Refusals.** A refused call leaves the tree and its handles as they were, whether it was refused by a rule or by a script.
+- **Refusals.** A refused call leaves the tree and its handles as they were, and saves nothing, whether it was refused by a rule or by a script.
 - **Space.** `used_space` equals the bytes in the files that are still named or open, and a run's is never over the quota that it started with. `free_space` is the rest. Building a tree is never refused for space. That `start` accepts each tree that fits is only tested. Each name can be reached from the root.
-- **Open files.** An open file stays there until its last handle is closed, and only a call that writes can change its bytes, so deleting, moving or replacing it can't. With no error scripted, `read_at` then succeeds, and so does a write to a deleted file if the handle may write and the bytes fit. `read_at` returns the file's bytes, and `write_at`, `append` and `resize` leave just the bytes that they should, change no other file, and need a handle that may write. Each deleted file has a last path, which never changes. That scripted errors strike it where it was is only tested, and so is which file `open` or `write` picks.
-- **Stray handles.** Each call that takes a handle gives `:closed` unless that handle is open in its run. No run takes a handle for one that was opened by another path, or that differs in whether it may write.
+- **Open files.** An open file stays there until its last handle is closed, and only a call that writes can change its bytes, so deleting, moving or replacing it can't. With no error scripted and the power on, `read_at` then succeeds, and so does a write to a deleted file if the handle may write and the bytes fit. `read_at` returns the file's bytes, and `write_at`, `append` and `resize` leave just the bytes that they should, change no other file, and need a handle that may write. Each deleted file has a last path, which never changes. That scripted errors strike it where it was is only tested, and so is which file `open` or `write` picks.
+- **Stray handles.** Until the power is cut, each call that takes a handle gives `:closed` unless that handle is open in its run. No run takes a handle for one that was opened by another path, or that differs in whether it may write.
 - **Read-only entries.** Each keeps its name, its folder and what it holds, though that folder can be moved. That `make_read_only` marks its entry is only tested.
 - **Links.** Resolving a path always ends, whatever the links are. That a loop gives `:link_loop`, and that nothing else does, is only tested.
 - **Escapes.** If any call on a run changes what's at a real path outside the permitted folders, the report has an escape for that path, even if the change is undone later. For a rename, the escape may be for a folder above it. Resolving the permitted paths at the start is only tested, and so is reporting a write that leaves the same bytes.
 - **No false escapes, in part.** A permitted path is never recorded as an escape. That a call did touch each path that it's blamed for is only tested, as are an escape's operation, given path and links.
 - **Changes.** `changes` has each real path that differs from the tree that the run was given, as added, removed or modified, and no other. `forbidden_changes` has just those that are outside, and each is at or below an escape. That no path is listed twice is only tested.
 - **Open handles.** `open_handles` has each handle that was opened and not closed, in that order, with its path, whether it may write, and where its file is now.
-- **A clean report.** `is_clean()` is true just when there's no escape and no open handle, and then nothing outside the permitted folders differs from the start.
+- **A clean report.** `is_clean()` is true just when there's no escape, and either no open handle or a power cut. Then nothing outside the permitted folders differs from the start.
+- **The cut.** Once the report has a `power_cut`, every call that can be refused gives `:power_cut`, and changes nothing, not even a script's count. The operation and path of those errors are only tested.
+- **Syncs.** Only a sync changes the saved names or any file's saved bytes, and it changes neither the tree nor the escapes. For a file it saves just that file's bytes, and for a folder, either every name or nothing. Which folders have changed, and so save the names, is only tested.
+- **Outcomes.** There are six, in the order given, with nothing open. Each has just the saved or the latest names, as it says, with their links and read-only marks, and each file in it has its saved or its latest bytes. How a written file is torn is only tested, and so is that a deleted file's latest bytes are the last that it had.
+- **What's saved survives.** A file whose name and bytes were saved is whole and in its place in all six outcomes, until a call writes, moves or deletes it, or moves a folder above it. Which file a call picks is only tested.
+- **Nothing outside is lost.** Outside the permitted folders, no outcome differs from the start, except at or below an escape.
 
 The proofs cover calls that return, and only resolving a path is proved to end. The package's own assumptions, such as that a folder is emptied before it's removed and that no name has a slash in it, are checked on every call and would panic.
 
 ## What's only tested
 Besides what's named above: which calls are refused and why, where a path with links or dots leads, that a call on a path makes the change that it was asked for, which call a scripted error strikes, and how a report prints. Besides examples of each:
 - Each kind of call is tried for its name, its escape and its scripted errors (tests/every_call.tests).
-- Random runs, with up to three permitted paths and random scripted errors, are compared with a plain model after every call (tests/random_runs.tests). That covers each answer or error, the whole tree and the whole report, apart from the order of one call's escapes. Other random runs script an error where each deleted file was, after every change.
+- Random runs, with up to three permitted paths and random scripted errors, are compared with a plain model after every call (tests/random_runs.tests). That covers each answer or error, the whole tree and the whole report, apart from the order of one call's escapes. Other random runs script an error where each deleted file was, or compare all six outcomes with the model's, after every change.
 - About 45,000 random calls on paths are compared with a real Linux disk (test/against_linux.py). Where two errors apply to one call, or a file to be written has a slash after its name, it only asks that both refuse.
-- Trees with 200,000 files, handles or chained links, or 5,000 levels, take about two seconds each or less (test/large.stet).
-- Freed space gives its memory back, and a spent fault costs no time (tests/long_runs.tests). Each call does look at every fault that's still waiting, so script thousands of them as they're needed, and not all at once.
+- Trees with 200,000 files, handles or chained links, or 5,000 levels, take about two seconds each or less (test/large.stet). So do 20,000 synced files in such a tree, with their outcomes, and a million synced appends.
+- Freed space gives its memory back, unless a power cut could bring it back, and a spent fault costs no time (tests/long_runs.tests). Each call does look at every fault that's still waiting, so script thousands of them as they're needed, and not all at once.
