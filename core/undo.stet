@@ -44,6 +44,7 @@ pub fn Undo.new(saved: [u8]) -> Undo {
 
 // Takes note of a splice that's about to be made to the file's latest bytes.
 pub fn Undo.observe(edit self, latest: [u8], splice: Splice) {
+  require latest.size >= @smallest_size
   proved require @fits(latest)
   claim @original == old @original and @fits(latest) and @is_ready_for(splice)
 
@@ -75,6 +76,7 @@ fn Undo.block_of(self, latest: [u8], number: Size) -> [u8] {
 }
 
 pub fn Undo.saved(self, latest: [u8]) -> List<u8> {
+  require latest.size >= @smallest_size
   proved require @fits(latest)
   claim result == @original
 
