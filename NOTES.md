@@ -1,7 +1,7 @@
 # Notes
 
 ## Open questions
-None.
+- Should a copy over a file that's open get that file's space? The ticket says that a replaced file's space goes to the copy, but by rules 2 and 3 an open file keeps its bytes and its space, as after a rename. Those rules are kept, so such a copy needs room for all of its bytes, and is `:full` otherwise.
 
 ## Rules that must always hold
 1. A refused call changes nothing and saves nothing, though it may be the one that cuts the power.
@@ -17,6 +17,7 @@ None.
 11. Outside the permitted folders, no outcome differs from the start, except at or below an escape.
 12. Once the power is cut, every call that can be refused gives `:power_cut`, and no script counts or strikes it.
 13. A sync changes nothing that a run can read, and only a sync saves anything. So a run with no sync or power cut gets the answers that it would if there were no disk.
+14. A copy has exactly its source's bytes, and leaves its source as it was.
 
 ## Other rules
 - A relative path starts at the root. Names are case-sensitive and of any length. An empty path is `:missing`, and one with a zero byte is `:invalid`.
@@ -25,7 +26,7 @@ None.
 - Only a file's bytes take space, including the zeros of a gap. A write that doesn't fit writes nothing.
 - `make_folders` and `remove_tree` do all of their work or none.
 - A read-only entry can't be deleted, renamed or replaced, but a folder that holds one may be moved.
-- A read-only folder can't gain or lose names, but its files can be written. A run can't change what's read-only.
+- A read-only folder can't gain or lose names, but its files can be written. A copy can't replace them, though. A run can't change what's read-only.
 - The permitted paths are resolved once, at the start, and needn't exist. A run may make or remove a permitted folder itself, but making a missing folder above it is an escape.
 - A permitted path that's a link permits only what it leads to, so replacing the link is an escape unless its folder is permitted.
 - A write outside the permitted folders goes through, and is reported. One that's refused for another reason isn't an escape.
@@ -35,6 +36,8 @@ None.
 - For scripted errors, a deleted file is at the real path that it had when it was removed or replaced, whatever is moved or made afterward. A script at or above that path strikes it even if a file or a link has since taken one of the names on it.
 - A script's path is resolved at each call, so it stops matching once a link on it is gone, or a folder before a "..". That holds for a deleted file too, which a script at its real path still strikes.
 - A scripted error below a folder doesn't strike a rename of that folder.
+- For scripted errors, a copy's two ends are where its paths lead after links are resolved. A script that matches both counts the copy once.
+- A file that a copy replaces is deleted, even if their bytes are the same. Its handles stay with it, and never see the copy.
 - A second run on an earlier run's tree starts with no open handles. Until it starts, a copy of that tree still counts the deleted files that were open in `used_space`.
 - A folder has changed once it has gained, lost or replaced an entry, even if that was undone. Making a folder or moving it changes the folders that hold it, and not the folder itself. Renaming an entry to its own name changes none.
 - Moving a folder moves the files in it. So until names are saved, a synced file in it is at its old path in the first three outcomes.
