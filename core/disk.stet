@@ -127,6 +127,10 @@ pub fn Disk.observe(edit self, store: Store, effect: Effect) {
       latest = store.bytes_of(splice.file)
       @undos.get_or_insert_by(splice.file, () => Undo.new(latest)).observe(latest, splice)
     }
+    :replace(file, bytes) => {
+      @observe_removal(store, file)
+      if bytes.size > 0 { @undos[NodeId(store.next_id)] = Undo.new([]) }
+    }
     :remove(ids) => for done, id in ids {
       invariant every file: NodeId {
         if ids[..done].has(file) and store.frees(effect, file) and not @journal.lost.has(file) {

@@ -7,6 +7,7 @@ pub spec fn Store.is_target(self, effect: Effect, names: [Text]) -> Bool {
   match effect {
     :add(addition) => any count in 0..=addition.below.size { @is_on_chain(names, addition, count) }
     :splice(splice) => @entry(names) == splice.file
+    :replace(file, _) => @entry(names) == file
     :remove(ids) => @entry(names) is some(id) and ids.has(id)
     :move(id, to) => @entry(names) == id or @leads_to(names, to)
     :leave(_) => false
@@ -44,7 +45,9 @@ spec fn stays_within(effect: Effect, before: Store, after: Store) -> Bool {
 
 // Whether an effect takes an entry's name away.
 pub spec fn Store.removes(self, effect: Effect, id: NodeId) -> Bool {
-  (effect is :remove(ids) and ids.has(id)) or (effect is :move(_, to) and @at(to) == id)
+  (effect is :remove(ids) and ids.has(id))
+    or (effect is :move(_, to) and @at(to) == id)
+    or (effect is :replace(file, _) and file == id)
 }
 
 // Whether an effect takes an entry from its place.
@@ -90,6 +93,15 @@ spec fn adds_only(addition: Addition, before: Store, after: Store) -> Bool {
   }
 }
 
+// Whether the only new entry is a file with these bytes.
+spec fn adds_only_file(bytes: [u8], before: Store, after: Store) -> Bool {
+  new = NodeId(before.next_id)
+  after.next_id == before.next_id + 1
+    and after.nodes.get(new) is some(node)
+    and node.content is :file(held)
+    and held == bytes
+}
+
 // Whether `after` is what an effect makes of `before`, for code that's shown the effect beforehand.
 pub spec fn follows(effect: Effect, before: Store, after: Store) -> Bool {
   stays_within(effect, before, after) and follows_by_id(effect, before, after) and match effect {
@@ -102,6 +114,7 @@ pub spec fn follows(effect: Effect, before: Store, after: Store) -> Bool {
         splice.at,
         splice.bytes,
       )
+    :replace(_, bytes) => adds_only_file(bytes, before, after)
     :remove(_) | :move(_, _) | :leave(_) => after.next_id == before.next_id
   }
 }

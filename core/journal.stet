@@ -79,6 +79,7 @@ pub fn Journal.observe(edit self, store: Store, effect: Effect) {
       // Each new folder of a chain gains the next entry.
       for count in 0..addition.below.size { @changed_folders.add(NodeId(store.next_id + count)) }
     }
+    :replace(file, _) => @observe_removal(store, file)
     :remove(ids) => for done, id in ids {
       invariant @tracks(store) and identical(@saved, old @saved)
       invariant every other: NodeId {

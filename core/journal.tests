@@ -61,3 +61,13 @@ test "nothing is kept of entries that came and went" {
   expect tree.journal.changed_folders.keys() == [root]
   expect tree.journal.former_places.is_empty() and tree.journal.lost.is_empty()
 }
+
+test "replacing a file changes its folder, and the old file comes back with the saved names" {
+  var tree = start()
+  saved = copy tree.store
+  file = lookup.find(tree.store, "/other/file")
+  tree.apply(Plan { effect: :replace(file, [1, 2]), links: [] })
+  expect tree.store.bytes_of(lookup.find(tree.store, "/other/file")) == [1, 2]
+  expect tree.store.used == "/a/b/file".size + 2 and tree.has_changed("/other")
+  expect changes.between(saved, tree.journal.restored(tree.store)).is_empty()
+}

@@ -35,6 +35,7 @@ pub fn touched_by(store: Store, effect: Effect) -> List<Text> {
       touched
     }
     :splice(splice) => paths_of(store, splice.file)
+    :replace(file, _) => paths_of(store, file)
     :remove(ids) => ids.map(id => store.path_to(store.place_of(id)))
     :move(id, to) => [store.path_to(store.place_of(id)), store.path_to(to)]
     :leave(_) => []
@@ -54,7 +55,7 @@ pub fn landing_of(store: Store, effect: Effect) -> Landing {
         :named(paths_of(store, id))
       }
     }
-    :add(_) | :remove(_) | :move(_, _) => :named(touched_by(store, effect))
+    :add(_) | :replace(_, _) | :remove(_) | :move(_, _) => :named(touched_by(store, effect))
   }
 }
 

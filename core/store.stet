@@ -73,6 +73,8 @@ pub spec fn is_spliced(before: [u8], after: [u8], size: Int, at: Int, bytes: [u8
 pub type Effect =
   | add(Addition)
   | splice(Splice)
+  // A file is deleted, and a new one with these bytes takes its name.
+  | replace(NodeId, List<u8>)
   // A folder is listed after everything in it.
   | remove(List<NodeId>)
   // This replaces whatever has the new name.
@@ -246,6 +248,7 @@ pub fn Store.refusal(self, effect: Effect) -> Reason? {
   match effect {
     :add(addition) => @refusal_to_name(addition.place)
     :splice(splice) => @refusal_to_splice(splice)
+    :replace(file, _) => @refusal_to_replace(file)
     :remove(ids) => if ids.any(id => @is_pinned(id)) { :read_only } else { none }
     :move(id, to) => @refusal_to_move(id, to)
     :leave(_) => none
@@ -280,6 +283,12 @@ fn Store.refusal_to_splice(self, splice: Splice) -> Reason? {
   if node.is_read_only { :read_only } else { none }
 }
 
+fn Store.refusal_to_replace(self, file: NodeId) -> Reason? {
+  node = @nodes.get(file) else return :missing
+  if node.content is not :file(_) { return :is_folder }
+  if @is_pinned(file) { :read_only } else { none }
+}
+
 fn Store.refusal_to_name(self, place: Place) -> Reason? {
   folder = @nodes.get(place.folder) else return :missing
   if folder.content is not :folder { return :not_folder }
@@ -294,6 +303,9 @@ pub fn Store.space_for(self, effect: Effect) -> Size {
   match effect {
     :add(addition) => addition.content.size()
     :splice(splice) => max(splice.size - @bytes_of(splice.file).size, 0)
+    // A file that's open keeps its space until it's closed.
+    :replace(file, bytes) if @nodes[file].open_count > 0 => bytes.size
+    :replace(file, bytes) => max(bytes.size - @bytes_of(file).size, 0)
     :remove(_) | :move(_, _) | :leave(_) => 0
   }
 }
@@ -327,6 +339,7 @@ pub fn Store.apply(edit self, take effect: Effect) {
   match take effect {
     :add(addition) => @add(addition)
     :splice(splice) => @splice(splice)
+    :replace(file, bytes) => @replace(file, bytes)
     :remove(ids) => @remove(ids)
     :move(id, to) => @move(id, to)
     :leave(_) => {}
@@ -379,6 +392,14 @@ fn Store.move(edit self, id: NodeId, to: Place) {
 
   @relocate(id, to)
   proof move_stays_within(old self, self, id, to)
+}
+
+fn Store.replace(edit self, file: NodeId, take bytes: List<u8>) {
+  proved require @refusal_to_replace(file) is none
+
+  place = @place_of(file)
+  @unlink(file)
+  _ = @insert(place, :file(bytes))
 }
 
 fn Store.add(edit self, take addition: Addition) {
