@@ -48,6 +48,7 @@ pub type Operation =
   | resize
   | close
   | sync
+  | copy_file
 
 // A refused operation. The path is the one that the caller gave.
 pub data Error { operation: Operation, path: Text, reason: Reason }

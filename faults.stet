@@ -11,6 +11,7 @@ pub data Fault {
   operations: List<Operation> = [],
   // If there's a path, it only matches a call that lands at or below it, by whatever spelling.
   // Links in this path are resolved at the time of each call, so the run may be what makes them.
+  // A copy lands at both of its ends.
   // A deleted file is at the real path that it last had, whatever is moved or made afterward.
   path: Text? = none,
   // The number of matching calls that succeed first.

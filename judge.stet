@@ -4,7 +4,8 @@ part of faketree
 // A change outside the permitted folders.
 pub data Escape {
   operation: Operation,
-  // The path that the caller gave, or opened its handle by. For a rename it's `from`.
+  // The path that the caller gave, or opened its handle by. For a rename it's `from`, and for a
+  // copy it's `to`.
   path: Text,
   // What was changed.
   real_path: Text,

@@ -162,6 +162,16 @@ pub fn Run.write(edit self, path: Str, bytes: [u8]) fails Error {
   @perform(call, plans.write(@tree.store, path, bytes) catch reason { fail call.error(reason) })
 }
 
+// Makes a new, writable file with another's bytes, where `write` would put one. Links are followed
+// in both paths, which can't lead to the same file. A file that's already there is replaced, as by
+// a rename, and unless it's open its space goes to the copy. An error has the path `from` if that
+// can't be read, and otherwise `to`.
+pub fn Run.copy_file(edit self, from: Str, to: Str) fails Error {
+  call = @begin(:copy_file, to)
+  source = @tree.find_file(Call { ..call, path: from })
+  @perform(call, plans.copy_file(@tree.store, source, to) catch reason { fail call.error(reason) })
+}
+
 // Makes a folder that doesn't exist, in one that does.
 pub fn Run.make_folder(edit self, path: Str) fails Error {
   call = @begin(:make_folder, path)
@@ -270,10 +280,10 @@ fn Run.perform(edit self, call: Call, take plan: Plan) fails Error {
     }
   }
 
-  Plan { effect, links } = take plan
-  if @tree.store.refusal(effect) is some(reason) { fail call.error(reason) }
-  if @tree.store.space_for(effect) > @free_space() { fail call.error(:full) }
-  @admit(call, plans.landing_of(@tree.store, effect))
+  if @tree.store.refusal(plan.effect) is some(reason) { fail call.error(reason) }
+  if @tree.store.space_for(plan.effect) > @free_space() { fail call.error(:full) }
+  @admit(call, plan.landing(@tree.store))
+  Plan { effect, links, .. } = take plan
   @judge.observe(call, links, plans.touched_by(@tree.store, effect))
   @disk.observe(@tree.store, effect)
   @tree.store.apply(effect)

@@ -42,9 +42,7 @@ fn Tree.add(edit self, call: Call, take content: Content) fails Error {
 
 // Returns the bytes of the file that a path leads to.
 pub fn Tree.read(self, path: Str) -> List<u8> fails Error {
-  call = Call { operation: :read, path }
-  :file(bytes) = @store.node(@find(call, :follow)).content else fail call.error(:is_folder)
-  bytes
+  copy @store.bytes_of(@find_file(Call { operation: :read, path }))
 }
 
 // Returns a link's target, as it was written.
@@ -92,6 +90,12 @@ fn Tree.describe(self, path: Str, last_link: LastLink) -> Stat? fails Error {
   }
 
   Stat { kind, size: node.content.size(), is_read_only: node.is_read_only }
+}
+
+fn Tree.find_file(self, call: Call) -> NodeId fails Error {
+  id = @find(call, :follow)
+  if @store.node(id).content is not :file(_) { fail call.error(:is_folder) }
+  id
 }
 
 fn Tree.find(self, call: Call, last_link: LastLink) -> NodeId fails Error {

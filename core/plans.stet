@@ -1,11 +1,11 @@
 // Turns each request into the effect that it would have, without changing anything.
-import ./lookup { Slot, follow }
+import ./lookup { Gap, Slot, follow }
 import ./paths { Address, spelled }
 import ./reasons { Reason }
 import ./store { Addition, Content, Effect, NodeId, Opening, Place, Splice, Store }
 
-// `links` are those that the request's paths went through.
-pub data Plan { effect: Effect, links: List<Text> }
+// `links` are those on the way to what the request changes. `source` is the file that a copy reads.
+pub data Plan { effect: Effect, links: List<Text>, source: NodeId? = none }
 
 // Returns the real paths that an effect would change. For a move they're its two ends, and a
 // deleted file has none.
@@ -59,6 +59,12 @@ pub fn landing_of(store: Store, effect: Effect) -> Landing {
   }
 }
 
+// Returns where a plan lands. A copy lands at its source too.
+pub fn Plan.landing(self, store: Store) -> Landing {
+  source = @source else return landing_of(store, @effect)
+  :named(paths_of(store, source) + touched_by(store, @effect))
+}
+
 fn paths_of(store: Store, id: NodeId) -> List<Text> {
   if lookup.real_path(store, id) is some(path) { [path] } else { [] }
 }
@@ -104,13 +110,28 @@ pub fn write(store: Store, path: Str, bytes: [u8]) -> Plan fails Reason {
   effect: Effect = match route.end {
     :found(file) =>
       :splice(Splice { file, size: bytes.size, bytes: copy bytes, empties_first: true })
-    :missing(gap) => {
-      if not gap.below.is_empty() { fail :missing }
-      :add(Addition { place: gap.place, content: :file(copy bytes) })
-    }
+    :missing(gap) => new_file(gap, bytes)
   }
 
   Plan { effect, links: route.links }
+}
+
+// Plans a new file with another's bytes, where `write` would put one.
+pub fn copy_file(store: Store, source: NodeId, to: Str) -> Plan fails Reason {
+  route = follow(store, to)
+  bytes = store.bytes_of(source)
+  effect: Effect = match route.end {
+    :found(file) if file == source => fail :invalid
+    :found(file) => :replace(file, copy bytes)
+    :missing(gap) => new_file(gap, bytes)
+  }
+
+  Plan { effect, links: route.links, source }
+}
+
+fn new_file(gap: Gap, bytes: [u8]) -> Effect fails Reason {
+  if not gap.below.is_empty() { fail :missing }
+  :add(Addition { place: gap.place, content: :file(copy bytes) })
 }
 
 // Plans to remove a file or a link.

@@ -8,6 +8,7 @@ fn start() -> (Run, Handle) {
   tree.add_folder("/etc/folder")
   tree.add_link("/etc/link", "file")
   tree.add_link("/app/out", "/etc")
+  tree.add_file("/app/source", "x")
   var run = tree.start(permitted: ["/app"], quota: 100)
   handle = run.open("/app/out/file", :update)
   (run, handle)
@@ -33,6 +34,7 @@ fn call(edit run: Run, operation: Operation, path: Str, handle: Handle) fails Er
     :list => _ = run.list(path)
     :stat => _ = run.stat(path)
     :write => run.write(path, "x")
+    :copy_file => run.copy_file("/app/source", path)
     :make_folder => run.make_folder(path)
     :make_folders => run.make_folders(path)
     :make_link => run.make_link(path, "target")
@@ -55,7 +57,7 @@ fn call(edit run: Run, operation: Operation, path: Str, handle: Handle) fails Er
 fn changes_its_entry(operation: Operation) -> Bool {
   match operation {
     :read | :read_link | :real_path | :list | :stat | :read_at | :size | :close | :sync => false
-    :write | :make_folder | :make_folders | :make_link | :open => true
+    :write | :copy_file | :make_folder | :make_folders | :make_link | :open => true
     :remove | :remove_folder | :remove_tree | :rename | :write_at | :append | :resize => true
     :make_read_only | :start => panic("that's a call on a tree")
   }

@@ -1,5 +1,6 @@
 // What a sync saves, and what a power cut then leaves.
 import faketree { Error, Fault, Run, Tree }
+import ./outcomes { in_all, six }
 
 fn machine() -> Tree {
   var tree = Tree.new()
@@ -10,15 +11,6 @@ fn machine() -> Tree {
 fn start(tree: Tree = machine(), quota: Size = 100) -> Run {
   tree.start(permitted: ["/app"], quota: quota)
 }
-
-// Returns a file's bytes in each outcome, or "-" where it's missing.
-fn six(run: Run, path: Str) -> List<Text> {
-  run.survivors().map(outcome => {
-    if outcome.tree.stat(path) is none { "-" } else { outcome.tree.read(path).utf8_lossy() }
-  })
-}
-
-fn in_all(text: Str) -> List<Text> { List.filled(6, "{text}") }
 
 fn twice(take three: List<Text>) -> List<Text> { three + three }
 
