@@ -130,6 +130,26 @@ fn one_large_torn_file(size: Size) {
   confirm(run.survivors()[1].tree.read("/app/db").find('a') == size / 2)
 }
 
+fn many_copies(count: Size) {
+  var tree = Tree.new()
+  tree.add_file("/src/tool", "longer")
+  for n in 0..count / 2 { tree.add_file("/app/{n}", "data") }
+  var run = start(tree)
+  run.script(Fault { path: "/elsewhere" })
+  for n in 0..count { run.copy_file("/src/tool", "/app/{n}") }
+  confirm(run.report().changes.size == count)
+  confirm(run.survivors().map(outcome => outcome.tree.used_space() / count) == [2, 2, 2, 0, 3, 6])
+}
+
+fn one_large_copy(size: Size) {
+  var tree = Tree.new()
+  tree.add_file("/app/db", "a".repeat(size))
+  tree.add_file("/src/db", "b".repeat(size))
+  var run = tree.start(permitted: ["/app"], quota: 2 * size)
+  run.copy_file("/src/db", "/app/db")
+  confirm(run.read("/app/db") == run.read("/src/db"))
+}
+
 fn timed(title: Str, work: fn() fails faketree.Error) {
   began = Clock.monotonic()
   work()
@@ -148,4 +168,6 @@ fn main() {
   timed("1,000,000 synced appends", () => many_synced_appends(1_000_000))
   timed("200,000 unsynced changes", () => many_unsynced_changes(200_000))
   timed("a torn file of 50 MB", () => one_large_torn_file(50_000_000))
+  timed("200,000 copies, half of them over files", () => many_copies(200_000))
+  timed("a copy of 50 MB", () => one_large_copy(50_000_000))
 }

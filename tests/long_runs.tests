@@ -30,12 +30,13 @@ type Freeing =
   | remove
   | remove_tree
   | replace
+  | copy_over
 
 // Fills the disk with one file, and then frees all or nearly all of its space.
 fn fill_and_free(edit run: Run, path: Str, freeing: Freeing) {
   file = run.open(path, :create_new)
   run.resize(file, run.free_space())
-  if freeing is :remove | :remove_tree | :replace { run.close(file) }
+  if freeing is :remove | :remove_tree | :replace | :copy_over { run.close(file) }
   if freeing is :cut_once_deleted | :close_once_deleted { run.remove(path) }
 
   match freeing {
@@ -52,6 +53,10 @@ fn fill_and_free(edit run: Run, path: Str, freeing: Freeing) {
       run.write("/draft", "")
       run.rename("/draft", path)
     }
+    :copy_over => {
+      run.write("/empty", "")
+      run.copy_file("/empty", path)
+    }
   }
 }
 
@@ -65,6 +70,19 @@ test "a file that's made and removed with no sync gives its memory back" {
   repeat_in_little_memory(count: 5000, round: (run, _) => {
     run.write("/file", bytes)
     run.remove("/file")
+  })
+}
+
+test "a file that's copied over again and again gives its memory back" {
+  bytes = "x".repeat(quota / 2)
+  is_name_saved = each(false, true)
+  repeat_in_little_memory((run, _) => {
+    run.write("/source", bytes)
+    run.copy_file("/source", "/copy")
+    run.sync("/copy")
+    if is_name_saved { run.sync("/") }
+    run.write("/copy", "")
+    expect run.free_space() == quota / 2
   })
 }
 

@@ -208,6 +208,25 @@ pub fn Model.write(edit self, path: Str, bytes: [u8]) {
   @set_bytes(file, copy bytes)
 }
 
+pub fn Model.copy_file(edit self, from: Str, to: Str) {
+  bytes = @read(from)
+  source = @real_path(from)
+
+  // Only the links of `to` are reported.
+  @trail = Trail {}
+  target = @resolve(to, true)
+  if @entries.get(target)?.shape == :folder { fail Reason.is_folder }
+  if target == source { fail Reason.invalid }
+  if @entries.has(target) { @set(target, none) }
+  @write(target, bytes)
+}
+
+pub fn Model.can_read(self, path: Str) -> Bool {
+  var scratch = copy self
+  _ = scratch.read(path) catch _ { return false }
+  true
+}
+
 pub fn Model.remove(edit self, path: Str, wants_folder: Bool) {
   real_path = @name_of(path, if wants_folder { :invalid } else { :is_folder })
   if (@shape_at(real_path) == :folder) != wants_folder {

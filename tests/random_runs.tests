@@ -15,6 +15,7 @@ type Action =
   | stat
   | stat_no_follow
   | write
+  | copy_file
   | make_folder
   | make_folders
   | make_link
@@ -99,6 +100,7 @@ fn take_real_step(edit run: Run, edit handles: List<Handle>, step: Step) -> Answ
     :stat => return :stat(run.stat(step.path))
     :stat_no_follow => return :stat(run.stat_no_follow(step.path))
     :write => run.write(step.path, step.bytes)
+    :copy_file => run.copy_file(step.path, step.other)
     :make_folder => run.make_folder(step.path)
     :make_folders => run.make_folders(step.path)
     :make_link => run.make_link(step.other, step.path)
@@ -130,6 +132,7 @@ fn take_model_step(edit model: Model, step: Step, quota: Int) -> Answer fails Re
     :stat => return :stat(model.stat(step.path, true))
     :stat_no_follow => return :stat(model.stat(step.path, false))
     :write => model.write(step.path, step.bytes)
+    :copy_file => model.copy_file(step.path, step.other)
     :make_folder => model.make(step.path, :folder)
     :make_folders => model.make_folders(step.path)
     :make_link => model.make(step.other, :link(step.path))
@@ -276,16 +279,21 @@ fn Step.operation(self) -> Operation {
 }
 
 // Returns the path that a step's error or escape should have.
-fn Step.given_path(self, model: Model) -> Text {
+fn Step.given_path(self, model: Model, is_power_cut: Bool) -> Text {
   if is_by_handle(@action) {
     return model.handles[@handle]?.path else "handle {@handle + 1}"
   }
 
+  if @action == :copy_file and (is_power_cut or model.can_read(@path)) { return @other }
   if @action == :make_link { @other } else { @path }
 }
 
 // Returns the real paths where a step lands, given the model before it and what it would change.
 fn Step.reached(self, model: Model, trail: Trail) -> Reach {
+  if @action == :copy_file {
+    return Reach { paths: [model.destination(@path, true), model.destination(@other, true)] }
+  }
+
   if not trail.touched.is_empty() { return Reach { paths: trail.touched.keys() } }
   if is_by_handle(@action) {
     if model.deleted_at(@handle) is some(path) { return Reach { paths: [path], is_deleted: true } }
@@ -350,7 +358,7 @@ test "a run agrees with the plain model after every call" (seed: Int) {
     }
 
     operation = step.operation()
-    path = step.given_path(model)
+    path = step.given_path(model, is_power_cut: script.power_cut is not none)
     var changed = Model { ..model, trail: Trail {} }
     var expected = take_model_step(edit changed, step, quota) catch reason {
       :refused(Error { operation, path, reason })
@@ -379,6 +387,30 @@ test "a run agrees with the plain model after every call" (seed: Int) {
     expect report.escapes.first_items(earlier.size) == earlier
     expect report.unused_faults == script.unused()
     if actual is :refused(_) and operation == :sync or count % 20 == 0 {
+      expect_same_survivors(run, model)
+    }
+  }
+}
+
+// Few random steps copy one file over another, so this tries each pair of a tree's entries.
+test "a copy reads as its source did, and so does the source" (seed: Int) {
+  var rng = random.new(seed)
+  var (tree, model) = random_tree(edit rng)
+  var run = tree.start(permitted: [], quota: 999)
+  paths = model.entries.keys()
+  for from in paths {
+    for to in paths {
+      var changed = copy model
+      changed.copy_file(from, to) catch reason {
+        expect run.copy_file(from, to) fails error and error.reason == reason
+        continue
+      }
+
+      (bytes, stat) = (run.read(from), run.stat(from))
+      run.copy_file(from, to)
+      expect run.read(to) == bytes and run.read(from) == bytes and run.stat(from) == stat
+      model = changed
+      expect_same_tree(run.tree, model)
       expect_same_survivors(run, model)
     }
   }
