@@ -102,6 +102,21 @@ spec fn adds_only_file(bytes: [u8], before: Store, after: Store) -> Bool {
     and held == bytes
 }
 
+// Where an effect puts its new entry, if it makes just one.
+pub spec fn Store.place_of_new(self, effect: Effect) -> Place? {
+  match effect {
+    :add(addition) if addition.below.is_empty() => addition.place
+    :replace(file, _) => @place(file)
+    else => none
+  }
+}
+
+// Whether the first new entry is at a place, and is writable.
+pub spec fn adds_at(place: Place, before: Store, after: Store) -> Bool {
+  new = NodeId(before.next_id)
+  after.at(place) == new and after.nodes.get(new)?.is_read_only == false
+}
+
 // Whether `after` is what an effect makes of `before`, for code that's shown the effect beforehand.
 pub spec fn follows(effect: Effect, before: Store, after: Store) -> Bool {
   stays_within(effect, before, after) and follows_by_id(effect, before, after) and match effect {

@@ -329,6 +329,7 @@ pub fn Store.apply(edit self, take effect: Effect) {
   }
 
   claim follows(old effect, old self, self)
+  claim if (old self).place_of_new(old effect) is some(place) { adds_at(place, old self, self) }
   claim if old effect is :splice(_) { has_same_entries(old @nodes, @nodes) }
 
   // No real path changes, other than those that the effect is about.
@@ -396,10 +397,21 @@ fn Store.move(edit self, id: NodeId, to: Place) {
 
 fn Store.replace(edit self, file: NodeId, take bytes: List<u8>) {
   proved require @refusal_to_replace(file) is none
+  claim @used <= old @used + (old self).space_for(:replace(file, old bytes))
+  claim keeps_open_files(old @nodes, @nodes) and keeps_looks(old @nodes, @nodes)
+  claim stays_within(:replace(file, old bytes), old self, self)
+  claim moves_only(:replace(file, old bytes), old self, self)
+  claim adds_only_file(old bytes, old self, self)
+  claim (old self).place(file) is some(taken) and adds_at(taken, old self, self)
 
   place = @place_of(file)
   @unlink(file)
-  _ = @insert(place, :file(bytes))
+  spec between = self
+  prove every address: Address {
+    if between.leads_to(address.names, place) { (old self).entry(address.names) == file }
+  }
+
+  @add(Addition { place, content: :file(bytes) })
 }
 
 fn Store.add(edit self, take addition: Addition) {
@@ -409,6 +421,7 @@ fn Store.add(edit self, take addition: Addition) {
   claim stays_within(:add(old addition), old self, self)
   claim moves_only(:add(old addition), old self, self)
   claim adds_only(old addition, old self, self)
+  claim if (old addition).below.is_empty() { adds_at(old addition.place, old self, self) }
 
   Addition { place, below, content } = take addition
   var next = place
@@ -421,6 +434,7 @@ fn Store.add(edit self, take addition: Addition) {
     invariant stays_within(:add(old addition), old self, self)
     invariant moves_only(:add(old addition), old self, self)
     invariant @next_id == old @next_id + count
+    invariant count > 0 or next == old addition.place
     invariant every id, node in @nodes { (old @nodes).has(id) or node.content is :folder }
     invariant every address: Address {
       if @leads_to(address.names, next) {
@@ -519,7 +533,7 @@ fn Store.unlink(edit self, id: NodeId) {
   }
 
   claim keeps_places_but(id, old self, self) and @nodes.has(id) == ((old @nodes)[id].open_count > 0)
-  claim @used <= old @used
+  claim @used == old @used - if @nodes.has(id) { 0 } else { (old @nodes)[id].content.size() }
 
   place = @place_of(id)
   last_path: Text? = if @nodes[id].open_count > 0 { @path_to(place) } else { none }
