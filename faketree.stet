@@ -12,7 +12,8 @@ import ./core/paths { Address, lies_in, spelled }
 import ./core/plans { Landing, Plan }
 import ./core/reasons
 import ./core/store {
-  Content, Effect, NodeId, Opening, Store, differ_at, is_spliced, look_the_same,
+  Content, Effect, NodeId, Opening, Store, differ_at, gains_only_file, is_left_alone, is_spliced,
+  look_the_same,
 }
 
 pub type Reason = reasons.Reason

@@ -167,6 +167,21 @@ pub fn Run.write(edit self, path: Str, bytes: [u8]) fails Error {
 // a rename, and unless it's open its space goes to the copy. An error has the path `from` if that
 // can't be read, and otherwise `to`.
 pub fn Run.copy_file(edit self, from: Str, to: Str) fails Error {
+  spec before = old @tree.store
+
+  // The copy is a new, writable file with just its source's bytes, and nothing else changes.
+  claim if succeeds {
+    lookup.follow(before, to).end.place(before) is some(place)
+      and gains_only_file(place, before.held_by(lookup.find(before, from)), before, @tree.store)
+  }
+
+  // However the two paths are related, the source is never lost or changed.
+  claim every address: Address {
+    if succeeds and before.entry(address.names) == lookup.find(before, from) {
+      is_left_alone(before, @tree.store, address.names)
+    }
+  }
+
   call = @begin(:copy_file, to)
   source = @tree.find_file(Call { ..call, path: from })
   @perform(call, plans.copy_file(@tree.store, source, to) catch reason { fail call.error(reason) })
@@ -263,6 +278,11 @@ fn Run.perform(edit self, call: Call, take plan: Plan) fails Error {
       and (old @tree.store).space_for(old plan.effect) <= (old self).free_space()
       and (old @faults).is_empty() {
     succeeds
+  }
+
+  claim if succeeds and (old plan.effect).new_bytes() is some(bytes) {
+    (old @tree.store).place_of_new(old plan.effect) is some(place)
+      and gains_only_file(place, bytes, old @tree.store, @tree.store)
   }
 
   claim if old plan.effect is not :move(_, _) { @judge.itemizes(old @tree, @tree) }

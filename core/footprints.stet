@@ -111,8 +111,32 @@ pub spec fn Store.place_of_new(self, effect: Effect) -> Place? {
   }
 }
 
+// The bytes of the file that an effect makes, if that's all that it makes.
+pub spec fn Effect.new_bytes(self) -> [u8]? {
+  match self {
+    :add(Addition { below, content: :file(bytes), .. }) if below.is_empty() => bytes
+    :replace(_, bytes) => bytes
+    else => none
+  }
+}
+
+// Whether a place has a new, writable file with just these bytes, and each other real path has what
+// it had.
+pub spec fn gains_only_file(place: Place, bytes: [u8], before: Store, after: Store) -> Bool {
+  adds_at(place, before, after)
+    and adds_only_file(bytes, before, after)
+    and every address: Address {
+      before.leads_to(address.names, place) or is_left_alone(before, after, address.names)
+    }
+}
+
+// Whether a real path has the entry that it had, unchanged, or none as it did.
+pub spec fn is_left_alone(before: Store, after: Store, names: [Text]) -> Bool {
+  after.entry(names) == before.entry(names) and not differ_at(before, after, names)
+}
+
 // Whether the first new entry is at a place, and is writable.
-pub spec fn adds_at(place: Place, before: Store, after: Store) -> Bool {
+spec fn adds_at(place: Place, before: Store, after: Store) -> Bool {
   new = NodeId(before.next_id)
   after.at(place) == new and after.nodes.get(new)?.is_read_only == false
 }

@@ -16,6 +16,15 @@ pub fn Gap.names_below(self) -> List<Text> fails Reason {
 
 pub type End = found(NodeId) | missing(Gap)
 
+// The name that a path ends at, whether or not it's in use. The root has none, and nor does a path
+// that goes on below a missing name.
+pub spec fn End.place(self, store: Store) -> Place? {
+  match self {
+    :found(id) => store.place(id)
+    :missing(gap) => if gap.below.is_empty() { gap.place } else { none }
+  }
+}
+
 // `links` has the real path of each link that was followed, in the order that they were met.
 pub data Route { end: End, links: List<Text> }
 

@@ -118,6 +118,16 @@ pub fn write(store: Store, path: Str, bytes: [u8]) -> Plan fails Reason {
 
 // Plans a new file with another's bytes, where `write` would put one.
 pub fn copy_file(store: Store, source: NodeId, to: Str) -> Plan fails Reason {
+  claim if succeeds {
+    store.place_of_new(result.effect) == follow(store, to).end.place(store)
+  }
+
+  claim if succeeds {
+    result.effect.new_bytes() is some(new) and new == store.held_by(source)
+  }
+
+  claim if succeeds { not store.removes(result.effect, source) }
+
   route = follow(store, to)
   bytes = store.bytes_of(source)
   effect: Effect = match route.end {

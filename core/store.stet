@@ -329,8 +329,12 @@ pub fn Store.apply(edit self, take effect: Effect) {
   }
 
   claim follows(old effect, old self, self)
-  claim if (old self).place_of_new(old effect) is some(place) { adds_at(place, old self, self) }
   claim if old effect is :splice(_) { has_same_entries(old @nodes, @nodes) }
+
+  claim if (old effect).new_bytes() is some(bytes) {
+    (old self).place_of_new(old effect) is some(place)
+      and gains_only_file(place, bytes, old self, self)
+  }
 
   // No real path changes, other than those that the effect is about.
   claim every address: Address {
