@@ -49,7 +49,7 @@ Paths are resolved as on Linux. A refused call fails with `Error { operation, pa
 | Build a Tree | `Tree.new`, `add_folder`, `add_file`, `add_link`, `make_read_only` |
 | Start a Run, on a copy of the tree | `tree.start(permitted, quota)` |
 | Read, on either | `read`, `list`, `stat`, `stat_no_follow`, `read_link`, `real_path` |
-| Change entries | `write`, `make_folder`, `make_folders`, `make_link`, `rename`, `remove`, `remove_folder`, `remove_tree` |
+| Change entries | `write`, `copy_file(from, to)`, `make_folder`, `make_folders`, `make_link`, `rename`, `remove`, `remove_folder`, `remove_tree` |
 | Use a handle | `open(path, mode)`, `read_at`, `write_at`, `append`, `resize`, `size`, `close` |
 | Save to the disk | `sync(path)`, `sync_handle(handle)` |
 | Measure space | `run.tree.used_space()`, `run.free_space()` |
@@ -71,6 +71,20 @@ The modes of `open` are `:read`, `:update`, `:open_or_create`, `:create` and `:c
 | `power_cut` | The error of the call that a power cut struck, or none |
 
 `is_clean()` says that there are no forbidden changes, escapes or open handles. After a power cut, open handles don't count.
+
+## Copies
+`run.copy_file(from, to)` follows links in both paths, and makes a new, writable file where `write` would put one. A file that's already there is replaced, as by a rename, and its space goes to the copy. But if that file is open, it keeps its bytes and its space until it's closed.
+
+A copy is refused for the first of these that applies:
+1. `from` can't be read, for the reason that `read` would give.
+2. `to` leads nowhere that a file could be, for the reason that `write` would give.
+3. Both lead to the same file, which is `:invalid`.
+4. The file to be replaced, or the folder that would hold the copy, is `:read_only`.
+5. The copy doesn't fit, which is `:full`.
+
+The first kind of error has the path `from`. Every other has the path `to`, even if it's scripted or follows a power cut. Only where the copy lands can be an escape, which has the path `to` and its links.
+
+It's one call, `:copy_file`, so `Fault { operations: [:copy_file], after: 2 }` strikes the third copy. A script with a path matches it if either end is at or below that path. A copy saves nothing: for a power cut it's a new file, in a folder that has changed.
 
 ## Power cuts
 Script the reason `:power_cut`, and once it has struck, every later call gives it too, even `close`. This test cuts the power at each call in turn, until a run gets to its end:
@@ -125,6 +139,7 @@ A run's tree is all saved when it starts. After that, only `sync` and `sync_hand
 - **Refusals.** A refused call leaves the tree and its handles as they were, and saves nothing, whether it was refused by a rule or by a script.
 - **Space.** `used_space` equals the bytes in the files that are still named or open, and a run's is never over the quota that it started with. `free_space` is the rest. Building a tree is never refused for space. That `start` accepts each tree that fits is only tested. Each name can be reached from the root.
 - **Open files.** An open file stays there until its last handle is closed, and only a call that writes can change its bytes, so deleting, moving or replacing it can't. With no error scripted and the power on, `read_at` then succeeds, and so does a write to a deleted file if the handle may write and the bytes fit. `read_at` returns the file's bytes, and `write_at`, `append` and `resize` leave just the bytes that they should, change no other file, and need a handle that may write. Each deleted file has a last path, which never changes. That scripted errors strike it where it was is only tested, and so is which file `open` or `write` picks.
+- **Copies.** A copy that succeeds is a new, writable file with exactly its source's bytes. Its source is as it was, and so is every real path but the one where it lands. Where its two paths lead is only tested, and so is when it's refused, including that it only needs room for the difference in size.
 - **Stray handles.** Until the power is cut, each call that takes a handle gives `:closed` unless that handle is open in its run. No run takes a handle for one that was opened by another path, or that differs in whether it may write.
 - **Read-only entries.** Each keeps its name, its folder and what it holds, though that folder can be moved. That `make_read_only` marks its entry is only tested.
 - **Links.** Resolving a path always ends, whatever the links are. That a loop gives `:link_loop`, and that nothing else does, is only tested.
@@ -144,7 +159,7 @@ The proofs cover calls that return, and only resolving a path is proved to end. 
 ## What's only tested
 Besides what's named above: which calls are refused and why, where a path with links or dots leads, that a call on a path makes the change that it was asked for, which call a scripted error strikes, and how a report prints. Besides examples of each:
 - Each kind of call is tried for its name, its escape and its scripted errors (tests/every_call.tests).
-- Random runs, with up to three permitted paths and random scripted errors, are compared with a plain model after every call (tests/random_runs.tests). That covers each answer or error, the whole tree and the whole report, apart from the order of one call's escapes. Other random runs script an error where each deleted file was, or compare all six outcomes with the model's, after every change.
-- About 45,000 random calls on paths are compared with a real Linux disk (test/against_linux.py). Where two errors apply to one call, or a file to be written has a slash after its name, it only asks that both refuse.
-- Trees with 200,000 files, handles or chained links, or 5,000 levels, take about two seconds each or less (test/large.stet). So do 20,000 synced files in such a tree, with their outcomes, and a million synced appends.
+- Random runs, with up to three permitted paths and random scripted errors, are compared with a plain model after every call (tests/random_runs.tests). That covers each answer or error, the whole tree and the whole report, apart from the order of one call's escapes. Other random runs script an error where each deleted file was, or compare all six outcomes with the model's, after every change, or copy each entry of a tree to each other one.
+- About 45,000 random calls on paths, none of them copies, are compared with a real Linux disk (test/against_linux.py). Where two errors apply to one call, or a file to be written has a slash after its name, it only asks that both refuse.
+- Trees with 200,000 files, handles or chained links, or 5,000 levels, take about two seconds each or less (test/large.stet). So do 20,000 synced files in such a tree, with their outcomes, a million synced appends, and 200,000 copies.
 - Freed space gives its memory back, unless a power cut could bring it back, and a spent fault costs no time (tests/long_runs.tests). Each call does look at every fault that's still waiting, so script thousands of them as they're needed, and not all at once.
