@@ -242,6 +242,7 @@ proof fn unlinked_leaf_has_no_path(
 
   claim entry_by(after, names) == if before.entry(names) == id { none } else { before.entry(names) }
 
+  // Only the path of the place that it lost can have changed.
   if before.place(id) is some(place) { leaf_has_one_path(before.nodes, after, place, names) }
 }
 

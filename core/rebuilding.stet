@@ -77,6 +77,7 @@ pub fn Store.rebuilt(self, entries: Map<NodeId, Entry>, layout: ProofOnly<Store>
     }
   } by {
     if child_of(layout.nodes, folder, name) is some(child) {
+      // A child has a name, so it's in the table, and the second loop has linked it.
       prove layout.is_named(child) and entries.has(child)
       prove nodes.get(child)?.place is some(place)
         and is_place(place, folder, name)
