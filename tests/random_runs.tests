@@ -396,13 +396,25 @@ test "a run agrees with the plain model after every call" (seed: Int) {
 test "a copy reads as its source did, and so does the source" (seed: Int) {
   var rng = random.new(seed)
   var (tree, model) = random_tree(edit rng)
-  var run = tree.start(permitted: [], quota: 999)
+  quota = model.used_space() + rng.below(8)
+  var run = tree.start(permitted: [], quota: quota)
   paths = model.entries.keys()
+  for path in paths {
+    if not model.can_read(path) or rng.below(3) > 0 { continue }
+    _ = run.open(path)
+    model.open_to_read(path)
+  }
+
   for from in paths {
     for to in paths {
       var changed = copy model
       changed.copy_file(from, to) catch reason {
         expect run.copy_file(from, to) fails error and error.reason == reason
+        continue
+      }
+
+      if changed.used_space() > quota {
+        expect run.copy_file(from, to) fails Error { reason: :full, .. }
         continue
       }
 
