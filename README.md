@@ -136,28 +136,29 @@ A run's tree is all saved when it starts. After that, only `sync` and `sync_hand
 - What could survive a power cut takes memory too, though no space: saved bytes that were overwritten, until their file is synced, and a deleted file whose name was saved, until names are saved again. `survivors()` makes six whole trees.
 
 ## What's proved
+Unless a rule below says otherwise, three things are only tested: where a path leads (a permitted one too), which calls are refused, and that a call on a path makes the change that it was asked for. The proofs also don't rule out a panic, or a hang anywhere but in resolving a path. The package's own assumptions, such as that no name has a slash in it, are checked on every call and would panic.
+
 - **Refusals.** A refused call leaves the tree and its handles as they were, and saves nothing, whether it was refused by a rule or by a script.
-- **Space.** `used_space` equals the bytes in the files that are still named or open, and a run's is never over the quota that it started with. `free_space` is the rest. Building a tree is never refused for space. That `start` accepts each tree that fits is only tested. Each name can be reached from the root.
-- **Open files.** An open file stays there until its last handle is closed, and only a call that writes can change its bytes, so deleting, moving or replacing it can't. With no error scripted and the power on, `read_at` then succeeds, and so does a write to a deleted file if the handle may write and the bytes fit. `read_at` returns the file's bytes, and `write_at`, `append` and `resize` leave just the bytes that they should, change no other file, and need a handle that may write. Each deleted file has a last path, which never changes. That scripted errors strike it where it was is only tested, and so is which file `open` or `write` picks.
-- **Copies.** A copy that succeeds is a new, writable file with exactly its source's bytes. Its source is as it was, and so is every real path but the one where it lands. Where its two paths lead is only tested, and so is when it's refused, including that it only needs room for the difference in size.
-- **Stray handles.** Until the power is cut, each call that takes a handle gives `:closed` unless that handle is open in its run. No run takes a handle for one that was opened by another path, or that differs in whether it may write.
-- **Read-only entries.** Each keeps its name, its folder and what it holds, though that folder can be moved. That `make_read_only` marks its entry is only tested.
+- **Space.** `used_space` equals the bytes in the files that are still named or open. A run never uses more than its quota, and `free_space` is the rest. Building a tree is never refused for space.
+- **Open files.** Deleting, moving or replacing an open file leaves its bytes with its handles, until the last is closed. With no error scripted and the power on, a deleted file can still be read, and written if the handle may write and the bytes fit. That `open` only empties a file in the mode `:create` is only tested.
+- **Reads and writes by a handle.** `read_at` returns the file's bytes. `write_at`, `append` and `resize` need a handle that may write, leave just the bytes that they should, and change no other file.
+- **Copies.** A copy that succeeds is a new, writable file with exactly its source's bytes. Nothing else in the tree changes, including its source. That it only needs room for the difference in size is only tested.
+- **Stray handles.** Until the power is cut, a handle that isn't open in a run gives `:closed` there. Another run's handle can only be taken for one that was opened by the same path, and only if both may write or neither may.
+- **Read-only entries.** Each keeps its name and stays in its folder, though that folder can be moved. A read-only file keeps its bytes, and a link its target. A read-only folder keeps its entries, but the files in it can still be written. That `make_read_only` marks its entry is only tested.
 - **Links.** Resolving a path always ends, whatever the links are. That a loop gives `:link_loop`, and that nothing else does, is only tested.
-- **Escapes.** If any call on a run changes what's at a real path outside the permitted folders, the report has an escape for that path, even if the change is undone later. For a rename, the escape may be for a folder above it. Resolving the permitted paths at the start is only tested, and so is reporting a write that leaves the same bytes.
-- **No false escapes, in part.** A permitted path is never recorded as an escape. That a call did touch each path that it's blamed for is only tested, as are an escape's operation, given path and links.
-- **Changes.** `changes` has each real path that differs from the tree that the run was given, as added, removed or modified, and no other. `forbidden_changes` has just those that are outside, and each is at or below an escape. That no path is listed twice is only tested.
-- **Open handles.** `open_handles` has each handle that was opened and not closed, in that order, with its path, whether it may write, and where its file is now.
-- **A clean report.** `is_clean()` is true just when there's no escape, and either no open handle or a power cut. Then nothing outside the permitted folders differs from the start.
+- **Escapes.** If a call changes what's at a real path outside the permitted folders, the report has an escape for that path, even if the change is undone later. For a rename, the escape may be for a folder above it. Reporting a write, copy or rename that leaves the same bytes there is only tested.
+- **No false escapes, in part.** A permitted path is never reported as an escape. That a call did touch each path that it's blamed for is only tested, as are an escape's operation, given path and links.
+- **Changes.** `changes` has each real path that differs from the start, as added, removed or modified, and no other. `forbidden_changes` has just those outside the permitted folders, and each is at or below an escape. That no path is listed twice is only tested.
+- **Open handles.** `open_handles` has each handle that wasn't closed, in the order that they were opened, with its path, whether it may write, and where its file is now.
+- **A clean report.** `is_clean()` is true just when there's no escape, and either no handle is open or the power was cut. Then nothing outside the permitted folders differs from the start.
 - **The cut.** Once the report has a `power_cut`, every call that can be refused gives `:power_cut`, and changes nothing, not even a script's count. The operation and path of those errors are only tested.
-- **Syncs.** Only a sync changes the saved names or any file's saved bytes, and it changes neither the tree nor the escapes. For a file it saves just that file's bytes, and for a folder, either every name or nothing. Which folders have changed, and so save the names, is only tested.
-- **Outcomes.** There are six, in the order given, with nothing open. Each has just the saved or the latest names, as it says, with their links and read-only marks, and each file in it has its saved or its latest bytes. How a written file is torn is only tested, and so is that a deleted file's latest bytes are the last that it had.
-- **What's saved survives.** A file whose name and bytes were saved is whole and in its place in all six outcomes, until a call writes, moves or deletes it, or moves a folder above it. Which file a call picks is only tested.
+- **Syncs.** Only a sync saves anything, and it changes neither the tree nor the escapes. Syncing a file saves just its bytes. Syncing a folder saves either every name or nothing, and which of those it does is only tested.
+- **Outcomes.** There are six, in the order given, with nothing open. Each has just the saved or the latest names, as it says, with their links and read-only marks. In the four that aren't torn, each file has its saved or its latest bytes, as the outcome says. What a torn file holds is only tested, and so are the latest bytes of a deleted file that comes back.
+- **What's saved survives.** A file whose name and bytes were saved is whole and in its place in all six outcomes, until a call writes, moves, replaces or deletes it, or moves a folder above it. That opening a file doesn't count as writing it, except with `:create`, is only tested.
 - **Nothing outside is lost.** Outside the permitted folders, no outcome differs from the start, except at or below an escape.
 
-The proofs cover calls that return, and only resolving a path is proved to end. The package's own assumptions, such as that a folder is emptied before it's removed and that no name has a slash in it, are checked on every call and would panic.
-
 ## What's only tested
-Besides what's named above: which calls are refused and why, where a path with links or dots leads, that a call on a path makes the change that it was asked for, which call a scripted error strikes, and how a report prints. Besides examples of each:
+Besides what's named above, these are only tested: why a call is refused, which call a scripted error strikes (on a deleted file too), and how a report prints. Each has examples, and there are these wider tests:
 - Each kind of call is tried for its name, its escape and its scripted errors (tests/every_call.tests).
 - Random runs, with up to three permitted paths and random scripted errors, are compared with a plain model after every call (tests/random_runs.tests). That covers each answer or error, the whole tree and the whole report, apart from the order of one call's escapes. Other random runs script an error where each deleted file was, or compare all six outcomes with the model's, after every change, or copy each entry of a tree to each other one.
 - About 45,000 random calls on paths, none of them copies, are compared with a real Linux disk (test/against_linux.py). Where two errors apply to one call, or a file to be written has a slash after its name, it only asks that both refuse.
