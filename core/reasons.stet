@@ -5,6 +5,7 @@ pub table Reason | message: Str {
   not_folder     | "not a folder"
   is_folder      | "it's a folder"
   not_empty      | "the folder isn't empty"
+  name_too_long  | "the name is too long"
   read_only      | "it's read-only"
   full           | "there isn't enough space"
   link_loop      | "symbolic links form a loop"
