@@ -120,6 +120,10 @@ pub type Store {
         and place.name == name
     }
   }
+  // No name is longer than a disk allows.
+  claim every _, node in @nodes {
+    if node.place is some(place) { place.name.size <= 255 }
+  }
   // An entry ranks above its folder, so going up from any name ends, at the root.
   claim @ranks.size == @next_id and is_ranked(@nodes, @ranks)
   // A read-only entry is never a deleted one, and never changes.

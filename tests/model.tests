@@ -35,6 +35,10 @@ fn parent(path: Str) -> Text {
   if before.is_empty() { "/" } else { before }
 }
 
+fn check_lengths(path: Str) {
+  if path.split('/').any(name => name.size > 255) { fail Reason.name_too_long }
+}
+
 // Returns the real path that a path leads to. Only its last name may be missing.
 fn Model.resolve(
   edit self,
@@ -121,6 +125,7 @@ fn Model.check_name_may_change(self, real_path: Str) {
 // Adds an entry at a real path, or with none, takes one away.
 fn Model.set(edit self, real_path: Str, take entry: Entry?) {
   if @entries.has(real_path) and entry is not none { fail Reason.exists }
+  check_lengths(real_path)
   @check_name_may_change(real_path)
   if @entries.get(real_path)?.shape is some(:file(file)) { @lost_paths[file] = real_path }
   if entry is some(new) { @entries[real_path] = new } else { @entries.swap_remove(real_path) }
@@ -178,6 +183,7 @@ pub fn Model.make_folders(edit self, path: Str) {
     prefix = "/{names[..index + 1].join("/")}"
     if not @entries.has(@resolve(prefix, false)) {
       if names[index..].has("..") { fail Reason.missing }
+      check_lengths(names[index..].join("/"))
       @make(prefix, :folder)
     }
 
@@ -252,6 +258,7 @@ pub fn Model.rename(edit self, from: Str, to: Str) {
   shape = copy @shape_at(source)
   if source == target { return }
   if is_under(target, source) { fail Reason.invalid }
+  check_lengths(target)
   @check_name_may_change(source)
   @check_name_may_change(target)
   if @entries.has(target) { @remove(target, shape == :folder) }

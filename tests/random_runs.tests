@@ -45,11 +45,16 @@ data Step {
   handle: Int,
 }
 
-// There are few names, so that calls meet each other. One starts with another.
-fn random_path(edit rng: random.Rng) -> Text {
-  names: List<Text> = ["a", "a", "a", "ab", "ab", "ab", "c", "c", "..", "."]
+// There are few names, so that calls meet each other. One starts with another, and the rare ones
+// are on either side of the longest that a disk allows.
+fn random_name(edit rng: random.Rng) -> Text {
+  common: List<Text> = ["a", "a", "a", "ab", "ab", "ab", "c", "c", "..", "."]
+  rare: List<Text> = ["{"é".repeat(127)}a", "é".repeat(128)]
+  if rng.below(16) == 0 { rare[rng.below(rare.size)] } else { common[rng.below(common.size)] }
+}
 
-  steps = List.filled_by(1 + rng.below(2) + rng.below(2), _ => names[rng.below(names.size)])
+fn random_path(edit rng: random.Rng) -> Text {
+  steps = List.filled_by(1 + rng.below(2) + rng.below(2), _ => random_name(edit rng))
   if rng.below(2) == 0 { "/{steps.join("/")}" } else { steps.join("/") }
 }
 
