@@ -18,9 +18,10 @@
 12. Once the power is cut, every call that can be refused gives `:power_cut`, and no script counts or strikes it.
 13. A sync changes nothing that a run can read, and only a sync saves anything. So a run with no sync or power cut gets the answers that it would if there were no disk.
 14. A copy has exactly its source's bytes, and leaves its source as it was.
+15. No tree or outcome has a name of more than 255 bytes.
 
 ## Other rules
-- A relative path starts at the root. Names are case-sensitive and of any length. An empty path is `:missing`, and one with a zero byte is `:invalid`.
+- A relative path starts at the root. Names are case-sensitive. An empty path is `:missing`, and one with a zero byte is `:invalid`.
 - To write or open a new file by a path that ends with a slash is `:missing`, where Linux says that it's a folder.
 - A chain of links may be any length, where Linux stops at 40. There are no hard links, owners or times.
 - Only a file's bytes take space, including the zeros of a gap. A write that doesn't fit writes nothing.

@@ -44,6 +44,8 @@ The fake doesn't intercept std's `io`. Code that also has to run on a real disk 
 ## The calls
 Paths are resolved as on Linux. A refused call fails with `Error { operation, path, reason }`. The comment on each call has its details.
 
+A call that would make a name of more than 255 bytes gives `:name_too_long`, even if that's a folder along the way or comes from a link's target. That reason comes after a path's others, and just before `:read_only` and `:full`. Looking for such a name finds nothing, and a whole path or a link's target may be any length.
+
 | To | Call |
 |-|-|
 | Build a Tree | `Tree.new`, `add_folder`, `add_file`, `add_link`, `make_read_only` |
@@ -79,8 +81,9 @@ A copy is refused for the first of these that applies:
 1. `from` can't be read, for the reason that `read` would give.
 2. `to` leads nowhere that a file could be, for the reason that `write` would give.
 3. Both lead to the same file, which is `:invalid`.
-4. The file to be replaced, or the folder that would hold the copy, is `:read_only`.
-5. The copy doesn't fit, which is `:full`.
+4. The copy's name is `:name_too_long`.
+5. The file to be replaced, or the folder that would hold the copy, is `:read_only`.
+6. The copy doesn't fit, which is `:full`.
 
 The first kind of error has the path `from`. Every other has the path `to`, even if it's scripted or follows a power cut. Only where the copy lands can be an escape, which has the path `to` and its links.
 

@@ -28,6 +28,9 @@ pub fn is_name(text: Str) -> Bool {
   not text.is_empty() and not text.has('/') and text != "." and text != ".."
 }
 
+// Whether a name has more bytes than Linux allows. It can still be looked for.
+pub fn is_too_long(name: Str) -> Bool { name.size > 255 }
+
 pub spec fn is_one_step(text: [u8]) -> Bool { text.size > 0 and not text.has('/') }
 
 // A real path of any depth, as the names that lead down to it from the root.

@@ -250,7 +250,7 @@ fn Store.is_within(self, id: NodeId, top: NodeId) -> Bool {
 // and says `:missing` for an unknown id, which only a bug in a plan could give it.
 pub fn Store.refusal(self, effect: Effect) -> Reason? {
   match effect {
-    :add(addition) => @refusal_to_name(addition.place)
+    :add(addition) => @refusal_to_add(addition)
     :splice(splice) => @refusal_to_splice(splice)
     :replace(file, _) => @refusal_to_replace(file)
     :remove(ids) => if ids.any(id => @is_pinned(id)) { :read_only } else { none }
@@ -266,11 +266,17 @@ fn Store.is_pinned(self, id: NodeId) -> Bool {
   node.is_read_only or (@nodes.get(place.folder) is some(folder) and folder.is_read_only)
 }
 
+fn Store.refusal_to_add(self, addition: Addition) -> Reason? {
+  if addition.below.any(name => paths.is_too_long(name)) { return :name_too_long }
+  @refusal_to_name(addition.place)
+}
+
 fn Store.refusal_to_move(self, id: NodeId, to: Place) -> Reason? {
   node = @nodes.get(id) else return :missing
 
   // A folder that was moved into itself would be cut off from the root.
   if @is_within(to.folder, id) { return :invalid }
+  if paths.is_too_long(to.name) { return :name_too_long }
   if @is_pinned(id) { return :read_only }
   replaced = @at(to) else return @refusal_to_name(to)
   target = @nodes.get(replaced) else return :missing
@@ -297,6 +303,7 @@ fn Store.refusal_to_name(self, place: Place) -> Reason? {
   folder = @nodes.get(place.folder) else return :missing
   if folder.content is not :folder { return :not_folder }
   if folder.children.has(place.name) { return :exists }
+  if paths.is_too_long(place.name) { return :name_too_long }
   if folder.is_read_only { :read_only } else { none }
 }
 
@@ -423,7 +430,7 @@ fn Store.replace(edit self, file: NodeId, take bytes: List<u8>) {
 }
 
 fn Store.add(edit self, take addition: Addition) {
-  proved require @refusal_to_name(addition.place) is none
+  proved require @refusal_to_add(addition) is none
   claim @used == old @used + (old addition).content.size()
   claim keeps_open_files(old @nodes, @nodes) and keeps_looks(old @nodes, @nodes)
   claim stays_within(:add(old addition), old self, self)
