@@ -120,3 +120,32 @@ test "a call on a link is matched by the link, and a call through it by what it 
   expect run.read_link("/current") fails Error { reason: :busy, .. }
   expect run.stat_no_follow("/current") fails Error { operation: :stat, reason: :busy, .. }
 }
+
+test "a stat that goes back up from a missing folder lands at the first missing name" {
+  var tree = Tree.new()
+  tree.add_file("/app/tool", "version 1")
+  tree.add_link("/go", "/app")
+  tree.add_link("/app/l", "bin/../tool")
+  var run = tree.start(permitted: ["/app"], quota: 100)
+  place = each("/", "/app", "/app/bin", "/app/tool", "/app/bin/x")
+  run.script(Fault { reason: :busy, operations: [:stat], path: place, times: none })
+  expect run.stat("") is none
+
+  path = each("/app/bin/../tool", "/go/bin/x/../../tool")
+  if place is "/app/tool" | "/app/bin/x" {
+    expect run.stat(path) is none and run.stat_no_follow(path) is none
+    expect run.stat("/app/l") is none
+  } else {
+    expect run.stat(path) fails Error { reason: :busy, .. }
+    expect run.stat_no_follow(path) fails Error { reason: :busy, .. }
+    expect run.stat("/app/l") fails Error { reason: :busy, .. }
+  }
+}
+
+test "a script's path, or a permitted one, leads nowhere if it goes up from a missing folder" {
+  var run = start()
+  path = "/app/bin/../lib"
+  expect run.tree.start(permitted: [path], quota: 100) fails Error { reason: :missing, .. }
+  run.script(Fault { path })
+  expect run.stat(each(path, "/app/bin")) is none and run.list("/app/lib") == ["code"]
+}
