@@ -26,7 +26,8 @@ pub data Model {
 }
 
 // The real paths of the links that the latest call went through, and of what it changed.
-pub data Trail { links: Set<Text> = Set(), touched: Set<Text> = Set() }
+// `first_missing` is the first name on its way that wasn't there.
+pub data Trail { links: Set<Text> = Set(), touched: Set<Text> = Set(), first_missing: Text? = none }
 
 pub fn is_under(path: Str, top: Str) -> Bool { top == "/" or "{path}/".starts_with("{top}/") }
 
@@ -63,6 +64,7 @@ fn Model.resolve(
       "{at.trim_suffix("/")}/{name}"
     }
 
+    if not @entries.has(at) and @trail.first_missing is none { @trail.first_missing = at }
     if @entries.get(at)?.shape is some(:link(target)) and (follows_last or index < names.size - 1) {
       @trail.links.add(at)
       at = @resolve(target, true, folder, depth + 1)
@@ -76,6 +78,14 @@ fn Model.resolve(
 pub fn Model.destination(self, path: Str, follows_last: Bool) -> Text {
   var lenient = Model { ..self, imagines_folders: true }
   lenient.resolve(path, follows_last)
+}
+
+// Like `destination`, but a path that goes back up from a missing name lands at the first of them.
+pub fn Model.landing(self, path: Str, follows_last: Bool) -> Text {
+  var lenient = Model { ..self, imagines_folders: true, trail: Trail {} }
+  lenient.resolve(path, follows_last) catch :missing {
+    lenient.trail.first_missing else panic("a name was missing")
+  }
 }
 
 // Returns the real path of a path's last name, which can't be dots.

@@ -307,7 +307,7 @@ fn Step.reached(self, model: Model, trail: Trail) -> Reach {
   }
 
   follows_last = @action is not :read_link | :stat_no_follow | :rename
-  Reach { paths: [model.destination(@path, follows_last) catch _ { return Reach { paths: [] } }] }
+  Reach { paths: [model.landing(@path, follows_last)] }
 }
 
 // Returns a tree and its model, after some steps and with a few entries made read-only.
@@ -394,6 +394,24 @@ test "a run agrees with the plain model after every call" (seed: Int) {
     if actual is :refused(_) and operation == :sync or count % 20 == 0 {
       expect_same_survivors(run, model)
     }
+  }
+}
+
+test "a script at the root misses no call that one with no path would strike" (seed: Int) {
+  var rng = random.new(seed), handles = List<Handle>(), other_handles = List<Handle>()
+  (tree, model) = random_tree(edit rng)
+  var run = tree.start(permitted: [], quota: 999), other = tree.start(permitted: [], quota: 999)
+  for _ in 0..200 {
+    step = random_step(edit rng, model)
+    if is_by_handle(step.action) and handles.is_empty() { continue }
+    if run.report().unused_faults.is_empty() {
+      run.script(Fault { path: "/", after: 1 })
+      other.script(Fault { after: 1 })
+    }
+
+    actual = take_real_step(edit run, edit handles, step) catch error { :refused(error) }
+    expected = take_real_step(edit other, edit other_handles, step) catch error { :refused(error) }
+    expect (step, actual) == (step, expected)
   }
 }
 
