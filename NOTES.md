@@ -36,6 +36,7 @@
 - A scripted error only counts and strikes calls that would otherwise have succeeded. It strikes `close` only if it lists that, and the handle then stays open.
 - For scripted errors, a deleted file is at the real path that it had when it was removed or replaced, whatever is moved or made afterward. A script at or above that path strikes it even if a file or a link has since taken one of the names on it.
 - A script's path is resolved at each call, so it stops matching once a link on it is gone, or a folder before a "..". That holds for a deleted file too, which a script at its real path still strikes.
+- For scripted errors, a `stat` or `stat_no_follow` whose path goes back up from a missing folder lands at the first missing name on its way, after links are resolved. One of an empty path lands nowhere, so only a script with no path strikes it.
 - A scripted error below a folder doesn't strike a rename of that folder.
 - For scripted errors, a copy's two ends are where its paths lead after links are resolved. A script that matches both counts the copy once.
 - A file that a copy replaces is deleted, even if their bytes are the same. Its handles stay with it, and never see the copy.

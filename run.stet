@@ -262,8 +262,15 @@ fn Run.check_power(self, operation: Operation, path: Str) fails Error {
   if @power_cut is not none { fail Error { operation, path, reason: :power_cut } }
 }
 
+// Shows the faults a call that has found its answer, and changes nothing.
 fn Run.look(edit self, call: Call, last_link: LastLink) fails Error {
-  @admit(call, :named(reached_by_path(@tree.store, call.path, last_link)))
+  // A `stat` of the empty path has an answer, but lands nowhere.
+  if call.path.is_empty() { return @admit(call, :named([])) }
+  reached = lookup.furthest(@tree.store, call.path, last_link) catch _ {
+    panic("the call has just followed this path")
+  }
+
+  @admit(call, :named([reached]))
 }
 
 // Every change to the tree's entries goes through here.

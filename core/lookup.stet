@@ -8,9 +8,11 @@ import ./store { NodeId, Place, Store, root }
 // `is_link_target` says that the name came from a link, which therefore dangles.
 pub data Gap { place: Place, below: List<Text>, is_link_target: Bool }
 
+fn Gap.goes_up(self) -> Bool { @below.has("..") }
+
 pub fn Gap.names_below(self) -> List<Text> fails Reason {
   // There's no going back up from a folder that isn't there.
-  if @below.has("..") { fail :missing }
+  if @goes_up() { fail :missing }
   @below.filter(name => name != ".")
 }
 
@@ -156,7 +158,19 @@ pub fn destination(
   last_link: LastLink = :follow,
   vacated: Str? = none,
 ) -> Text fails Reason {
-  match follow(store, path, last_link, vacated).end {
+  follow(store, path, last_link, vacated).end.destination(store)
+}
+
+// Like `destination`, but a path that goes back up from a missing folder stops at the first name
+// that's missing.
+pub fn furthest(store: Store, path: Str, last_link: LastLink) -> Text fails Reason {
+  end = follow(store, path, last_link).end
+  if end is :missing(gap) and gap.goes_up() { return store.path_to(gap.place) }
+  end.destination(store)
+}
+
+fn End.destination(self, store: Store) -> Text fails Reason {
+  match self {
     :found(id) => real_path(store, id) else panic("what a path leads to isn't deleted")
     :missing(gap) => ([store.path_to(gap.place)] + gap.names_below()).join("/")
   }
