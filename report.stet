@@ -97,6 +97,13 @@ fn Run.open_handles(self) -> List<OpenHandle> {
 // It has a line for each item, and is empty if there's nothing to report.
 Report is Shown {
   fn text(self) -> Text {
+    spec items = @changes.size + @forbidden_changes.size + @escapes.size + @open_handles.size
+      + @unused_faults.size + if @power_cut is none { 0 } else { 1 }
+
+    // No path can add a line, or write over one.
+    claim result.bytes.count(byte => byte == '\n') == max(items - 1, 0)
+    claim not result.has('\r')
+
     var lines = @changes.map(change => "{change}")
     for change in @forbidden_changes { lines.push("not permitted: {change}") }
     for escape in @escapes { lines.push("escaped: {escape}") }
