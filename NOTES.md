@@ -19,6 +19,7 @@
 13. A sync changes nothing that a run can read, and only a sync saves anything. So a run with no sync or power cut gets the answers that it would if there were no disk.
 14. A copy has exactly its source's bytes, and leaves its source as it was.
 15. No tree or outcome has a name of more than 255 bytes.
+16. A printed report has exactly one line for each item.
 
 ## Other rules
 - A relative path starts at the root. Names are case-sensitive. An empty path is `:missing`, and one with a zero byte is `:invalid`.

@@ -74,6 +74,8 @@ The modes of `open` are `:read`, `:update`, `:open_or_create`, `:create` and `:c
 
 `is_clean()` says that there are no forbidden changes, escapes or open handles. After a power cut, open handles don't count.
 
+A report prints as one line for each item. Wherever a report, an item or an error prints a path, a newline prints as `\n` and a carriage return as `\r`. Nothing else is changed, not even a backslash, so look at the fields for the real name.
+
 ## Copies
 `run.copy_file(from, to)` follows links in both paths, and makes a new, writable file where `write` would put one. A file that's already there is replaced, as by a rename, and its space goes to the copy. But if that file is open, it keeps its bytes and its space until it's closed.
 

@@ -8,7 +8,7 @@ part tree, run, handles, judge, faults, report, survivors
 import ./core/changes
 import ./core/disk { Disk }
 import ./core/lookup { LastLink }
-import ./core/paths { Address, lies_in, spelled }
+import ./core/paths { Address, is_one_line, lies_in, printed, spelled }
 import ./core/plans { Landing, Plan }
 import ./core/reasons
 import ./core/store {
@@ -55,7 +55,7 @@ pub type Operation =
 pub data Error { operation: Operation, path: Text, reason: Reason }
 
 Error is Shown {
-  fn text(self) -> Text { "{@operation.name} {@path}: {@reason.message}" }
+  fn text(self) -> Text { "{@operation.name} {printed(@path)}: {@reason.message}" }
 }
 
 pub type Kind = folder | file | link

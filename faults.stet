@@ -24,7 +24,7 @@ Fault is Shown {
   fn text(self) -> Text {
     names = @operations.map(operation => operation.name)
     calls = if names.is_empty() { "any call" } else { names.join(" or ") }
-    place = if @path is some(path) { " at {path}" } else { "" }
+    place = if @path is some(path) { " at {printed(path)}" } else { "" }
     "{@reason.name} for {calls}{place}, after {@after}"
   }
 }

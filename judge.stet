@@ -15,8 +15,8 @@ pub data Escape {
 
 Escape is Shown {
   fn text(self) -> Text {
-    route = if @links.is_empty() { "" } else { ", through {@links.join(" and ")}" }
-    "{@operation.name} {@path} changed {@real_path}{route}"
+    route = if @links.is_empty() { "" } else { ", through {printed(@links.join(" and "))}" }
+    "{@operation.name} {printed(@path)} changed {printed(@real_path)}{route}"
   }
 }
 

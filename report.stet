@@ -97,26 +97,44 @@ fn Run.open_handles(self) -> List<OpenHandle> {
 // It has a line for each item, and is empty if there's nothing to report.
 Report is Shown {
   fn text(self) -> Text {
-    spec items = @changes.size + @forbidden_changes.size + @escapes.size + @open_handles.size
-      + @unused_faults.size + if @power_cut is none { 0 } else { 1 }
+    spec items = @changes.size
+      + @forbidden_changes.size
+      + @escapes.size
+      + @open_handles.size
+      + @unused_faults.size
+      + if @power_cut is none { 0 } else { 1 }
 
     // No path can add a line, or write over one.
     claim result.bytes.count(byte => byte == '\n') == max(items - 1, 0)
     claim not result.has('\r')
 
     var lines = @changes.map(change => "{change}")
-    for change in @forbidden_changes { lines.push("not permitted: {change}") }
-    for escape in @escapes { lines.push("escaped: {escape}") }
-    for handle in @open_handles { lines.push("left open: {handle}") }
-    for fault in @unused_faults { lines.push("never struck: {fault}") }
-    if @power_cut is some(cut) { lines.push("power cut: {cut.operation.name} {cut.path}") }
+    lines += @forbidden_changes.map(change => "not permitted: {change}")
+    lines += @escapes.map(escape => "escaped: {escape}")
+    lines += @open_handles.map(handle => "left open: {handle}")
+    lines += @unused_faults.map(fault => "never struck: {fault}")
+    if @power_cut is some(cut) {
+      lines.push("power cut: {cut.operation.name} {printed(cut.path)}")
+    }
+
+    proof joining_adds_only_breaks(lines)
     lines.join("\n")
   }
 }
 
+proof fn joining_adds_only_breaks(lines: [Text]) {
+  require every line in lines { is_one_line(line) }
+
+  claim lines.join("\n").bytes.count(byte => byte == '\n') == max(lines.size - 1, 0)
+  claim not lines.join("\n").has('\r')
+
+  if lines.size > 0 { joining_adds_only_breaks(lines[..lines.size - 1]) }
+}
+
 OpenHandle is Shown {
   fn text(self) -> Text {
-    real_path = @real_path else return "{@path}, which is deleted"
-    if real_path == @path { @path } else { "{@path}, which is at {real_path}" }
+    opened = printed(@path)
+    real_path = @real_path else return "{opened}, which is deleted"
+    if real_path == @path { opened } else { "{opened}, which is at {printed(real_path)}" }
   }
 }

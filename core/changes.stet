@@ -1,5 +1,5 @@
 // Compares two trees, path by path.
-import ./paths { Address, spelled }
+import ./paths { Address, printed, spelled }
 import ./store { Node, NodeId, Store, differ_at, has_folders_above, has_only_names, root }
 
 // How a real path differs from the start. `modified` covers other bytes, another target, another
@@ -16,9 +16,9 @@ pub fn Change.path(self) -> Str {
 Change is Shown {
   fn text(self) -> Text {
     match self {
-      :added(path) => "added {path}"
-      :removed(path) => "removed {path}"
-      :modified(path) => "modified {path}"
+      :added(path) => "added {printed(path)}"
+      :removed(path) => "removed {printed(path)}"
+      :modified(path) => "modified {printed(path)}"
     }
   }
 }

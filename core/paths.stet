@@ -51,6 +51,16 @@ pub fn join(folder: Str, name: Str) -> Text {
   if folder == "/" { "/{name}" } else { "{folder}/{name}" }
 }
 
+pub spec fn is_one_line(text: [u8]) -> Bool { not text.has('\n') and not text.has('\r') }
+
+// Returns a path as it's printed, with each line break spelled out. Backslashes are left as they
+// are.
+pub fn printed(path: Str) -> Text {
+  claim is_one_line(result)
+
+  path.replace("\n", `\n`).replace("\r", `\r`)
+}
+
 // Whole names are compared, so /app-old doesn't lie in /app.
 pub spec fn lies_in(path: [u8], folder: [u8]) -> Bool {
   folder == ['/'] or (folder + ['/']).is_prefix_of(path + ['/'])
