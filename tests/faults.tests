@@ -149,3 +149,24 @@ test "a script's path, or a permitted one, leads nowhere if it goes up from a mi
   run.script(Fault { path })
   expect run.stat(each(path, "/app/bin")) is none and run.list("/app/lib") == ["code"]
 }
+
+test "a script's path leads where it does at each call, as links and folders come and go" {
+  var tree = Tree.new()
+  tree.add_file("/app/tool", "version 1")
+  tree.add_folder("/real")
+  var run = tree.start(permitted: ["/"], quota: 100)
+  run.script(Fault { reason: :busy, operations: [:copy_file], path: "/app/cur/new", times: none })
+  run.copy_file("/app/tool", "/real/new")
+
+  run.make_link("/app/next", "/real")
+  run.rename("/app/next", "/app/cur")
+  expect run.copy_file("/app/tool", "/real/new") fails Error { reason: :busy, .. }
+
+  run.rename("/real", "/old")
+  run.make_folder("/real")
+  run.copy_file("/app/tool", "/old/new")
+  expect run.copy_file("/app/tool", "/real/new") fails Error { reason: :busy, .. }
+
+  run.remove("/app/cur")
+  run.copy_file("/app/tool", "/real/new")
+}
