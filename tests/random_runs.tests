@@ -476,6 +476,53 @@ test "whatever happens to the tree, a script where a deleted file was strikes it
   }
 }
 
+// Scripts in the other tests are soon spent. These only strike looks, which are made everywhere.
+test "however the tree changes, each waiting script is where the plain model says" (seed: Int) {
+  var rng = random.new(seed), handles = List<Handle>(), script = Script.new()
+  var (tree, model) = random_tree(edit rng)
+  var run = tree.start(permitted: [], quota: 999)
+  reasons = Reason.all.filter(reason => reason != :power_cut)
+  for count in 0..400 {
+    step = random_step(edit rng, model)
+    if count % 20 == 0 {
+      fault = Fault {
+        reason: reasons[rng.below(reasons.size)],
+        operations: [:stat, :size],
+        path: if rng.below(2) == 0 { step.path } else { "{step.path}/{random_name(edit rng)}" },
+        after: rng.below(3),
+        times: 1 + rng.below(30),
+      }
+
+      run.script(fault)
+      script.add(fault)
+    }
+
+    if step.action is not :write | :make_folder | :make_folders | :make_link | :remove
+        | :remove_folder | :remove_tree | :rename | :open {
+      continue
+    }
+
+    _ = take_real_step(edit run, edit handles, step) catch _ { continue }
+    _ = take_model_step(edit model, step, 999)
+    if rng.below(4) == 0 { continue }
+
+    looks = (model.entries.keys() + [step.path, step.other]).map(path => Step {
+      ..step,
+      action: :stat_no_follow,
+      path,
+    }) + List.filled_by(handles.size, handle => Step { ..step, action: :size, handle })
+
+    for look in looks {
+      var scratch = copy model
+      _ = take_model_step(edit scratch, look, 999) catch _ { continue }
+      expected = script.strike(model, look.operation(), look.reached(model, Trail {}))
+      answer = take_real_step(edit run, edit handles, look) catch error { :refused(error) }
+      actual: Reason? = if answer is :refused(error) { error.reason } else { none }
+      expect (look, actual) == (look, expected)
+    }
+  }
+}
+
 // Makes random calls, with no scripted errors, and calls `check` after each that could change what
 // survives.
 fn after_each_change(
