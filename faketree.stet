@@ -3,7 +3,7 @@
 
 pub module
 
-part tree, run, handles, judge, faults, report, survivors
+part tree, run, handles, judge, faults, schedule, report, survivors
 
 import ./core/changes
 import ./core/disk { Disk }

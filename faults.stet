@@ -31,11 +31,7 @@ Fault is Shown {
 
 // Adds a fault, which counts calls from now on. If several are due at one call, the earliest
 // strikes it, and the others wait for the next.
-pub fn Run.script(edit self, take fault: Fault) { @faults.push(ScriptedFault { fault }) }
-
-type ScriptedFault { fault: Fault, passed: Size = 0, struck: Size = 0 }
-
-fn ScriptedFault.is_due(self) -> Bool { @passed >= @fault.after and @fault.times != 0 }
+pub fn Run.script(edit self, take fault: Fault) { @schedule.add(fault) }
 
 // Fails if a fault strikes a call that lands there, and otherwise counts the call.
 fn Run.admit(edit self, call: Call, landing: Landing) fails Error {
@@ -50,27 +46,13 @@ fn Run.admit(edit self, call: Call, landing: Landing) fails Error {
     @power_cut == old @power_cut
   }
 
-  var matching = List<Int>()
-  for index, scripted in @faults {
-    if scripted.fault.matches(@tree.store, call.operation, landing) { matching.push(index) }
-  }
-
-  if matching.first_where(index => @faults[index].is_due()) is some(due) {
-    reason = @faults[due].fault.reason
-    @faults[due].struck += 1
-    if @faults[due].struck == @faults[due].fault.times { _ = @faults.remove(due) }
-    if reason == :power_cut { @power_cut = call.error(reason) }
-    fail call.error(reason)
-  }
-
-  for index in matching { @faults[index].passed += 1 }
+  reason = @schedule.strike(@tree.store, call.operation, landing) else return
+  if reason == :power_cut { @power_cut = call.error(reason) }
+  fail call.error(reason)
 }
 
-fn Fault.matches(self, current: Store, operation: Operation, landing: Landing) -> Bool {
-  is_listed = if @operations.is_empty() { operation != :close } else { @operations.has(operation) }
-  if not is_listed { return false }
-  path = @path else return true
-
+// Whether a call lands at or below where a path leads.
+fn reaches(current: Store, path: Str, landing: Landing) -> Bool {
   // If the path is a link's, it stands for both the link and what that leads to.
   tops = reached_by_path(current, path, :keep) + reached_by_path(current, path, :follow)
   match landing {
@@ -88,8 +70,4 @@ fn Fault.matches(self, current: Store, operation: Operation, landing: Landing) -
 // Returns the real path that a path leads to. There's none if it runs into a loop or a file.
 fn reached_by_path(current: Store, path: Str, last_link: LastLink) -> List<Text> {
   [lookup.destination(current, path, last_link) catch _ { return [] }]
-}
-
-fn Run.unused_faults(self) -> List<Fault> {
-  @faults.filter(scripted => scripted.struck == 0).map(scripted => scripted.fault)
 }

@@ -137,7 +137,7 @@ spec fn Run.is_stray(self, handle: Handle) -> Bool {
 }
 
 // Whether no fault is scripted, and none has cut the power.
-spec fn Run.is_fault_free(self) -> Bool { @faults.is_empty() and @power_cut is none }
+spec fn Run.is_fault_free(self) -> Bool { @schedule.faults.is_empty() and @power_cut is none }
 
 // The bytes of a handle's file.
 spec fn Run.bytes_behind(self, handle: Handle) -> [u8] {

@@ -81,7 +81,7 @@ pub fn Run.report(self) -> Report {
     forbidden_changes: net.filter(change => not @judge.permits(change.path())),
     escapes: @judge.escapes.keys(),
     open_handles: @open_handles(),
-    unused_faults: @unused_faults(),
+    unused_faults: @schedule.unused(),
     power_cut: @power_cut,
   }
 }

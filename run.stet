@@ -9,7 +9,7 @@ pub unique type Run {
   quota: Size,
   judge: Judge,
   disk: Disk,
-  faults: List<ScriptedFault> = [],
+  schedule: Schedule = Schedule {},
   // The error of the call that a power cut struck.
   power_cut: Error? = none,
 }
@@ -67,10 +67,6 @@ pub unique type Run {
     if old @power_cut is not none {
       fails Error { reason: :power_cut, .. } and identical(self, old self)
     }
-  }
-  // Each call looks at every fault, so none is kept unless it's unused or can strike again.
-  claim every scripted in @faults {
-    if scripted.fault.times is some(times) { scripted.struck == 0 or scripted.struck < times }
   }
 
 // Starts a run, which is permitted to change what's at or below the given paths. Those needn't
@@ -283,7 +279,7 @@ fn Run.perform(edit self, call: Call, take plan: Plan) fails Error {
 
   claim if (old @tree.store).refusal(old plan.effect) is none
       and (old @tree.store).space_for(old plan.effect) <= (old self).free_space()
-      and (old @faults).is_empty() {
+      and (old @schedule.faults).is_empty() {
     succeeds
   }
 
