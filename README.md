@@ -138,6 +138,7 @@ A run's tree is all saved when it starts. After that, only `sync` and `sync_hand
 - A run refuses another run's handle as `:closed`. But two runs that made the same calls can't be told apart, so it may take the handle for one of its own that was opened by the same path, if both may write or neither may.
 - `make_folders` doesn't go back up from a missing folder. If there's no bin, `make_folders("bin/../lib")` gives `:missing`, where `mkdir -p` makes both.
 - The zeros of a gap take real memory. So under a huge quota, a huge `resize` or offset stops the test for lack of it.
+- A call spends no time on scripts that wait elsewhere, unless they list different operations, which costs a little for each such list. But switching a link, or moving a large folder, has each script whose path goes through it resolved again.
 - What could survive a power cut takes memory too, though no space: saved bytes that were overwritten, until their file is synced, and a deleted file whose name was saved, until names are saved again. `survivors()` makes six whole trees.
 
 ## What's proved
@@ -168,4 +169,5 @@ Besides what's named above, these are only tested: why a call is refused, which 
 - Random runs, with up to three permitted paths and random scripted errors, are compared with a plain model after every call (tests/random_runs.tests). That covers each answer or error, the whole tree and the whole report, apart from the order of one call's escapes. Other random runs script an error where each deleted file was, or compare all six outcomes with the model's, after every change, or copy each entry of a tree to each other one.
 - About 45,000 random calls on paths, none of them copies, are compared with a real Linux disk (test/against_linux.py). Where two errors apply to one call, or a file to be written has a slash after its name, it only asks that both refuse.
 - Trees with 200,000 files, handles or chained links, or 5,000 levels, take about two seconds each or less (test/large.stet). So do 20,000 synced files in such a tree, with their outcomes, a million synced appends, and 200,000 copies.
-- Freed space gives its memory back, unless a power cut could bring it back, and a spent fault costs no time (tests/long_runs.tests). Each call does look at every fault that's still waiting, so script thousands of them as they're needed, and not all at once.
+- Freed space gives its memory back, unless a power cut could bring it back, and a spent fault costs no time (tests/long_runs.tests).
+- Thousands of scripts can wait at once, for each of 45 ways to install files and aim scripts at them (tests/many_scripts.tests). That a waiting script is found wherever its path now leads is tested on random trees (core/watchlist.tests).

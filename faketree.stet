@@ -15,6 +15,7 @@ import ./core/store {
   Content, Effect, NodeId, Opening, Store, differ_at, gains_only_file, is_left_alone, is_spliced,
   look_the_same,
 }
+import ./core/watchlist { Watchlist }
 
 pub type Reason = reasons.Reason
 pub type OpenMode = plans.OpenMode

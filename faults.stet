@@ -50,24 +50,3 @@ fn Run.admit(edit self, call: Call, landing: Landing) fails Error {
   if reason == :power_cut { @power_cut = call.error(reason) }
   fail call.error(reason)
 }
-
-// Whether a call lands at or below where a path leads.
-fn reaches(current: Store, path: Str, landing: Landing) -> Bool {
-  // If the path is a link's, it stands for both the link and what that leads to.
-  tops = reached_by_path(current, path, :keep) + reached_by_path(current, path, :follow)
-  match landing {
-    :named(reached) => tops.any(top => reached.any(real_path => paths.is_within(real_path, top)))
-    :deleted(last_path) => {
-      if tops.any(top => paths.is_within(last_path, top)) { return true }
-
-      // A file or a link may have taken the name of the file, or of one of its folders.
-      top = lookup.destination(current, path, vacated: last_path) catch _ { return false }
-      paths.is_within(last_path, top)
-    }
-  }
-}
-
-// Returns the real path that a path leads to. There's none if it runs into a loop or a file.
-fn reached_by_path(current: Store, path: Str, last_link: LastLink) -> List<Text> {
-  [lookup.destination(current, path, last_link) catch _ { return [] }]
-}

@@ -307,7 +307,9 @@ fn Run.perform(edit self, call: Call, take plan: Plan) fails Error {
   if @tree.store.space_for(plan.effect) > @free_space() { fail call.error(:full) }
   @admit(call, plan.landing(@tree.store))
   Plan { effect, links, .. } = take plan
-  @judge.observe(call, links, plans.touched_by(@tree.store, effect))
+  touched = plans.touched_by(@tree.store, effect)
+  @judge.observe(call, links, touched)
+  @schedule.observe(@tree.store, effect, touched)
   @disk.observe(@tree.store, effect)
   @tree.store.apply(effect)
   prove every address: Address {

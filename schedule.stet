@@ -15,7 +15,11 @@ type Schedule {
 type ScriptedFault { fault: Fault, struck: Size = 0 }
 
 // The faults that list these operations and can still strike, by their paths.
-type Group { operations: List<Operation>, queues: Map<Text?, Queue> = Map() }
+type Group {
+  operations: List<Operation>,
+  queues: Map<Text?, Queue> = Map(),
+  watchlist: Watchlist = Watchlist.new(),
+}
 
 // Faults that match just the same calls, and so share a count of those that have passed. The count
 // stands still while a fault is due, so it never goes beyond the first turn's.
@@ -42,7 +46,9 @@ fn Schedule.add(edit self, take fault: Fault) {
   if fault.times != 0 {
     index = @groups.find_where(group => group.operations == fault.operations) else @groups.size
     if index == @groups.size { @groups.push(Group { operations: fault.operations }) }
-    edit queue = @groups[index].queues.get_or_insert(fault.path, Queue {})
+    edit group = @groups[index]
+    if fault.path is some(path) { group.watchlist.add(path) }
+    edit queue = group.queues.get_or_insert(fault.path, Queue {})
     queue.turns.push(Turn { due_at: queue.passed + fault.after, number }, comes_first)
   }
 
@@ -60,13 +66,14 @@ fn Schedule.strike(edit self, current: Store, operation: Operation, landing: Lan
 
   if @faults.is_empty() { return none }
   var matching = List<Position>()
-  for index, group in @groups {
+  for index, edit group in @groups {
     if not group.is_for(operation) { continue }
-    for queue in 0..group.queues.size {
-      if group.queues.key_at(queue) is some(path) and not reaches(current, path, landing) {
-        continue
-      }
+    if group.queues.position(none) is some(queue) {
+      matching.push(Position { group: index, queue })
+    }
 
+    for path in take group.watchlist.reaching(current, landing) {
+      queue = group.queues.position(path) else panic("each watched path has a queue")
       matching.push(Position { group: index, queue })
     }
   }
@@ -87,10 +94,20 @@ fn Schedule.spend(edit self, number: Int, at: Position) -> Reason {
   edit group = @groups[at.group]
   edit queue = group.queues.value_at(at.queue)
   queue.turns.pop(comes_first)
-  if queue.turns.is_empty() { group.queues.swap_remove(scripted.fault.path) }
-  if group.queues.is_empty() { _ = @groups.swap_remove(at.group) }
+  if queue.turns.is_empty() {
+    group.queues.swap_remove(scripted.fault.path)
+    if scripted.fault.path is some(path) { group.watchlist.remove(path) }
+  }
+
+  // The last group is kept, since faults are often scripted one at a time.
+  if group.queues.is_empty() and @groups.size > 1 { _ = @groups.swap_remove(at.group) }
   @faults.swap_remove(number)
   reason
+}
+
+// Takes note of an effect that's about to be applied at these real paths.
+fn Schedule.observe(edit self, current: Store, effect: Effect, touched: [Text]) {
+  for edit group in @groups { group.watchlist.observe(current, effect, touched) }
 }
 
 fn Schedule.unused(self) -> List<Fault> {

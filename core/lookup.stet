@@ -41,6 +41,19 @@ pub fn follow(store: Store, path: Str, last_link: LastLink = :follow, vacated: S
     fails Reason {
   claim terminates
 
+  walk(store, path, last_link, vacated, (_, _) => {})
+}
+
+// Like `follow`, and shows `visit` each step, dots too, with the folder that it's taken from.
+pub fn walk(
+  store: Store,
+  path: Str,
+  last_link: LastLink,
+  vacated: Str?,
+  visit: fn(NodeId, Str),
+) -> Route fails Reason {
+  claim terminates
+
   if path.is_empty() { fail :missing }
   if path.has('\0') { fail :invalid }
 
@@ -62,6 +75,7 @@ pub fn follow(store: Store, path: Str, last_link: LastLink = :follow, vacated: S
 
     folder = store.node(at)
     if folder.content is not :folder { fail :not_folder }
+    visit(at, name)
     if name == "." { continue }
     if name == ".." {
       at = folder.place?.folder else root
@@ -169,7 +183,7 @@ pub fn furthest(store: Store, path: Str, last_link: LastLink) -> Text fails Reas
   end.destination(store)
 }
 
-fn End.destination(self, store: Store) -> Text fails Reason {
+pub fn End.destination(self, store: Store) -> Text fails Reason {
   match self {
     :found(id) => real_path(store, id) else panic("what a path leads to isn't deleted")
     :missing(gap) => ([store.path_to(gap.place)] + gap.names_below()).join("/")

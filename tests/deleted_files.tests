@@ -91,3 +91,16 @@ test "a write to a deleted file still isn't an escape" {
     left open: /etc/x, which is deleted
     """
 }
+
+test "a script finds a deleted file again when the folder before its dots comes back" {
+  var run = start()
+  log = run.open("/real/log", :update)
+  run.remove_tree("/real")
+  run.write("/real", "")
+  for other in 0..each(0, 50) { run.script(Fault { path: "/elsewhere/{other}" }) }
+  run.script(Fault { reason: :busy, path: "/tmp/../real/log" })
+  run.remove_folder("/tmp")
+  run.append(log, "!")
+  run.make_folder("/tmp")
+  expect run.append(log, "!") fails Error { reason: :busy, .. }
+}

@@ -484,7 +484,7 @@ test "however the tree changes, each waiting script is where the plain model say
   reasons = Reason.all.filter(reason => reason != :power_cut)
   for count in 0..400 {
     step = random_step(edit rng, model)
-    if count % 20 == 0 {
+    if count % 5 == 0 {
       fault = Fault {
         reason: reasons[rng.below(reasons.size)],
         operations: [:stat, :size],
