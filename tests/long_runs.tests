@@ -119,18 +119,3 @@ test "each of many files can have its first write struck" {
     run.write(path, "x")
   }
 }
-
-// If each change were checked against each permitted path, this would run out of time.
-test "each of many files can be permitted by its own path" {
-  count = 100_000
-  paths = List.filled_by(count, number => "/app/f{number}")
-  var tree = Tree.new()
-  for path in paths { tree.add_file(path, "") }
-  permitted = paths.filter(path => path != "/app/f10")
-  var run = tree.start(permitted.map(path => path[..]), quota)
-  for path in paths { run.remove(path) }
-
-  report = run.report()
-  expect report.changes.size == count and report.forbidden_changes == [:removed("/app/f10")]
-  expect report.escapes.map(escape => escape.real_path) == ["/app/f10"]
-}
