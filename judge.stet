@@ -20,24 +20,33 @@ Escape is Shown {
   }
 }
 
-type Judge { permitted: List<Text>, escapes: Set<Escape> = Set() }
+// `sizes` has the permitted paths' sizes, so that a check only looks for the folders of those
+// sizes.
+type Judge { permitted: Set<Text>, sizes: Set<Int>, escapes: Set<Escape> = Set() }
+  claim every folder in @permitted { @sizes.has(folder.size) and folder.starts_with("/") }
   // A run is never blamed for what it was permitted to do.
   claim every escape in @escapes {
     every folder in @permitted { not lies_in(escape.real_path, folder) }
   }
 
 fn Judge.new(start: Store, permitted: [Str]) -> Judge fails Error {
-  real_paths = permitted.map(path => {
-    lookup.destination(start, path) catch reason { fail Error { operation: :start, path, reason } }
-  })
+  var real_paths = Set<Text>(), sizes = Set<Int>()
+  for path in permitted {
+    real_path = lookup.destination(start, path) catch reason {
+      fail Error { operation: :start, path, reason }
+    }
 
-  Judge { permitted: real_paths }
+    real_paths.add(real_path)
+    sizes.add(real_path.size)
+  }
+
+  Judge { permitted: real_paths, sizes }
 }
 
 fn Judge.permits(self, real_path: Str) -> Bool {
   claim result == @allows(real_path)
 
-  @permitted.any(folder => paths.is_within(real_path, folder))
+  @sizes.any(size => paths.top_of(real_path, size) is some(top) and @permitted.has(top))
 }
 
 // Takes note of a call that changes the given real paths.

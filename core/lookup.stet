@@ -184,6 +184,8 @@ pub fn furthest(store: Store, path: Str, last_link: LastLink) -> Text fails Reas
 }
 
 pub fn End.destination(self, store: Store) -> Text fails Reason {
+  claim if succeeds { result.starts_with("/") }
+
   match self {
     :found(id) => real_path(store, id) else panic("what a path leads to isn't deleted")
     :missing(gap) => ([store.path_to(gap.place)] + gap.names_below()).join("/")
