@@ -168,6 +168,6 @@ Besides what's named above, these are only tested: why a call is refused, which 
 - Each kind of call is tried for its name, its escape and its scripted errors (tests/every_call.tests).
 - Random runs, with up to three permitted paths and random scripted errors, are compared with a plain model after every call (tests/random_runs.tests). That covers each answer or error, the whole tree and the whole report, apart from the order of one call's escapes. Other random runs script an error where each deleted file was, or compare all six outcomes with the model's, after every change, or copy each entry of a tree to each other one.
 - About 45,000 random calls on paths, none of them copies, are compared with a real Linux disk (test/against_linux.py). Where two errors apply to one call, or a file to be written has a slash after its name, it only asks that both refuse.
-- Trees with 200,000 files, handles or chained links, or 5,000 levels, take about two seconds each or less (test/large.stet). So do 20,000 synced files in such a tree, with their outcomes, a million synced appends, and 200,000 copies.
+- Trees with 200,000 files, handles or chained links, or 5,000 levels, take about two seconds each or less (test/large.stet). So do 20,000 synced files in such a tree, with their outcomes, a million synced appends, and 200,000 copies, waiting scripts or permitted paths.
 - Freed space gives its memory back, unless a power cut could bring it back, and a spent fault costs no time (tests/long_runs.tests).
 - Thousands of scripts can wait at once, for each of 45 ways to install files and aim scripts at them (tests/many_scripts.tests). That a waiting script is found wherever its path now leads is tested on random trees (core/watchlist.tests).

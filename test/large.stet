@@ -1,5 +1,5 @@
 // Puts trees that are far larger than a test's through each operation, and prints how long it took.
-import faketree { Fault, Handle, Run, Tree }
+import faketree { Error, Fault, Handle, Run, Tree }
 
 fn start(tree: Tree) -> Run { tree.start(permitted: ["/app"], quota: 1 << 30) }
 
@@ -150,10 +150,44 @@ fn one_large_copy(size: Size) {
   confirm(run.read("/app/db") == run.read("/src/db"))
 }
 
-fn timed(title: Str, work: fn() fails faketree.Error) {
+fn many_scripts(count: Size) {
+  var tree = Tree.new()
+  tree.add_file("/app/tool", "version 1")
+  for n in 0..count { tree.add_file("/src/f{n}", "data") }
+  var run = start(tree), struck = 0
+  for n in 0..count {
+    run.script(Fault { reason: :busy, operations: [:copy_file], path: "/app/f{n}" })
+  }
+
+  for n in 0..count {
+    run.copy_file("/src/f{n}", "/app/f{n}") catch Error { reason: :busy, .. } { struck += 1 }
+    run.copy_file("/src/f{n}", "/app/f{n}")
+  }
+
+  report = run.report()
+  confirm(struck == count and report.unused_faults.is_empty())
+  confirm(report.is_clean() and report.changes.size == count)
+}
+
+fn many_permitted_paths(count: Size) {
+  paths = List.filled_by(count, n => "/app/f{n}")
+  var tree = Tree.new()
+  tree.add_file("/app/tool", "version 1")
+  for path in paths { tree.add_file(path, "data") }
+  permitted = paths.filter(path => path != "/app/f10")
+  var run = tree.start(permitted.map(path => path[..]), quota: 1 << 30)
+  for path in paths { run.remove(path) }
+  report = run.report()
+  confirm(report.changes.size == count and report.forbidden_changes == [:removed("/app/f10")])
+  confirm(report.escapes.map(escape => escape.real_path) == ["/app/f10"])
+}
+
+fn timed(title: Str, work: fn() fails Error, limit: Duration = forever) {
   began = Clock.monotonic()
   work()
-  Console.print("{title}: {Clock.monotonic() - began}")
+  taken = Clock.monotonic() - began
+  Console.print("{title}: {taken}")
+  if taken >= limit { panic("a large run took too long") }
 }
 
 fn main() {
@@ -170,4 +204,7 @@ fn main() {
   timed("a torn file of 50 MB", () => one_large_torn_file(50_000_000))
   timed("200,000 copies, half of them over files", () => many_copies(200_000))
   timed("a copy of 50 MB", () => one_large_copy(50_000_000))
+  timed("20,000 waiting scripts", () => many_scripts(20_000), limit: 10s)
+  timed("200,000 waiting scripts", () => many_scripts(200_000))
+  timed("200,000 permitted paths", () => many_permitted_paths(200_000), limit: 10s)
 }
