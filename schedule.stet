@@ -86,6 +86,8 @@ fn Schedule.strike(edit self, current: Store, operation: Operation, landing: Lan
 
 // Uses up one strike of the fault that's first in a queue, and returns its reason.
 fn Schedule.spend(edit self, number: Int, at: Position) -> Reason {
+  require @faults[number].fault.times != 0
+
   edit scripted = @faults[number]
   reason = scripted.fault.reason
   scripted.struck += 1

@@ -45,6 +45,8 @@ pub fn Store.rebuilt(self, entries: Map<NodeId, Entry>, layout: ProofOnly<Store>
 
   var nodes = Map<NodeId, Node>(), used: Size = 0
   for id, entry in entries {
+    invariant used == nodes.values().sum(node => node.content.size())
+    invariant every other, _ in entries { nodes.has(other) != _rest.has(other) }
     invariant are_made_from(nodes, entries)
     invariant every _, node in nodes { node.children.is_empty() }
 
