@@ -1,7 +1,7 @@
 # Notes
 
 ## Open questions
-- Should a copy over a file that's open get that file's space? The ticket says that a replaced file's space goes to the copy, but by rules 2 and 3 an open file keeps its bytes and its space, as after a rename. Those rules are kept, so such a copy needs room for all of its bytes, and is `:full` otherwise.
+None.
 
 ## Rules that must always hold
 1. A refused call changes nothing and saves nothing, though it may be the one that cuts the power.
@@ -23,7 +23,7 @@
 
 ## Other rules
 - A relative path starts at the root. Names are case-sensitive. An empty path is `:missing`, and one with a zero byte is `:invalid`.
-- To write or open a new file by a path that ends with a slash is `:missing`, where Linux says that it's a folder.
+- To write, create or copy a file by a path that ends with a slash, or through a link whose target does, is `:missing`, where Linux says that it's a folder. If a file or a loop of links has that name, it's `:not_folder` or `:link_loop`.
 - A chain of links may be any length, where Linux stops at 40. There are no hard links, owners or times.
 - Only a file's bytes take space, including the zeros of a gap. A write that doesn't fit writes nothing.
 - `make_folders` and `remove_tree` do all of their work or none.

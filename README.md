@@ -77,7 +77,7 @@ The modes of `open` are `:read`, `:update`, `:open_or_create`, `:create` and `:c
 A report prints as one line for each item. Wherever a report, an item or an error prints a path, a newline prints as `\n` and a carriage return as `\r`. Nothing else is changed, not even a backslash, so look at the fields for the real name.
 
 ## Copies
-`run.copy_file(from, to)` follows links in both paths, and makes a new, writable file where `write` would put one. A file that's already there is replaced, as by a rename, and its space goes to the copy. But if that file is open, it keeps its bytes and its space until it's closed.
+`run.copy_file(from, to)` follows links in both paths, and makes a new, writable file where `write` would put one. A file that's already there is replaced, as by a rename, and its space goes to the copy. But if that file is open, it keeps its bytes and its space until it's closed, so the copy needs room for all of its own.
 
 A copy is refused for the first of these that applies:
 1. `from` can't be read, for the reason that `read` would give.
@@ -135,6 +135,10 @@ A run's tree is all saved when it starts. After that, only `sync` and `sync_hand
 **A real disk can leave other mixes,** such as one file's latest bytes beside another's saved ones, the end of a write without its start, or only some of the new names. So code that passes all six can still be wrong. In particular, sync each folder that you change, though here one sync saves every name.
 
 ## Limits
+The first three can let faulty code pass.
+- **A second run starts with everything saved,** though restarting a real program saves nothing. To catch a retry that forgets to sync, retry in the same run.
+- **A refused `write` keeps the old bytes,** where a real disk may lose them. To see that loss, open the file with `:create` and then append.
+- **A write outside that's refused isn't reported.** To catch escapes, leave the files outside writable.
 - A run refuses another run's handle as `:closed`. But two runs that made the same calls can't be told apart, so it may take the handle for one of its own that was opened by the same path, if both may write or neither may.
 - `make_folders` doesn't go back up from a missing folder. If there's no bin, `make_folders("bin/../lib")` gives `:missing`, where `mkdir -p` makes both.
 - The zeros of a gap take real memory. So under a huge quota, a huge `resize` or offset stops the test for lack of it.

@@ -1,4 +1,4 @@
-import faketree { Error, Tree }
+import faketree { Error, Reason, Tree }
 
 test "a run changes its own copy of the tree" {
   var tree = Tree.new()
@@ -76,4 +76,17 @@ test "a file in a new folder's place exists, with or without a slash after it" {
   path = each("/logs", "/logs/")
   expect run.make_folder(path) fails Error { reason: :exists, .. }
   expect run.make_folders(path) fails Error { reason: :exists, .. }
+}
+
+test "a link's target that ends with a slash is refused as that path would be" {
+  var run = Tree.new().start(permitted: ["/"], quota: 100)
+  run.write("/file", "x")
+  run.make_link("/loop", "loop")
+  (target, reason) =
+    each(("new/", Reason.missing), ("file/", Reason.not_folder), ("loop/", Reason.link_loop))
+  run.make_link("/link", target)
+  path = each(target, "/link")
+  expect run.write(path, "x") fails error and error.reason == reason
+  expect run.open(path, :create) fails error and error.reason == reason
+  expect run.copy_file("/file", path) fails error and error.reason == reason
 }
