@@ -305,9 +305,9 @@ fn Run.perform(edit self, call: Call, take plan: Plan) fails Error {
 
   if @tree.store.refusal(plan.effect) is some(reason) { fail call.error(reason) }
   if @tree.store.space_for(plan.effect) > @free_space() { fail call.error(:full) }
-  @admit(call, plan.landing(@tree.store))
+  touched = plans.touched_by(@tree.store, plan.effect)
+  @admit(call, plan.landing(@tree.store, touched))
   Plan { effect, links, .. } = take plan
-  touched = plans.touched_by(@tree.store, effect)
   @judge.observe(call, links, touched)
   @schedule.observe(@tree.store, effect, touched)
   @disk.observe(@tree.store, effect)

@@ -45,24 +45,18 @@ pub fn touched_by(store: Store, effect: Effect) -> List<Text> {
 // Where a call lands: at some real paths, or on a deleted file, at the one that it last had.
 pub type Landing = named(List<Text>) | deleted(Text)
 
-// Returns where an effect lands, whether or not it changes anything there.
-pub fn landing_of(store: Store, effect: Effect) -> Landing {
-  match effect {
-    :leave(id) | :splice(Splice { file: id, .. }) => {
-      if store.node(id).last_path is some(path) {
-        :deleted(path)
-      } else {
-        :named(paths_of(store, id))
-      }
-    }
-    :add(_) | :replace(_, _) | :remove(_) | :move(_, _) => :named(touched_by(store, effect))
-  }
+// Returns where a call on an entry lands.
+pub fn landing_on(store: Store, id: NodeId) -> Landing {
+  if store.node(id).last_path is some(path) { :deleted(path) } else { :named(paths_of(store, id)) }
 }
 
-// Returns where a plan lands. A copy lands at its source too.
-pub fn Plan.landing(self, store: Store) -> Landing {
-  source = @source else return landing_of(store, @effect)
-  :named(paths_of(store, source) + touched_by(store, @effect))
+// Returns where a plan lands, given the real paths that it changes. A copy lands at its source too.
+pub fn Plan.landing(self, store: Store, touched: [Text]) -> Landing {
+  if @source is some(source) { return :named(paths_of(store, source) + touched) }
+  match @effect {
+    :leave(id) | :splice(Splice { file: id, .. }) if touched.is_empty() => landing_on(store, id)
+    else => :named(copy touched)
+  }
 }
 
 fn paths_of(store: Store, id: NodeId) -> List<Text> {

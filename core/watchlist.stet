@@ -3,9 +3,9 @@
 // Each path is filed under the real paths that its walk depends on, until an effect changes one of
 // those. Filing only suggests paths, and `reaches` decides.
 import ./lookup
+import ./paths
 import ./plans { Landing }
 import ./store { Effect, NodeId, Place, Store }
-import ./paths
 
 // How a watched path depends on a real one. A folder and a missing name lead to the same place, so
 // most paths don't care when one becomes the other.
