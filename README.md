@@ -142,7 +142,7 @@ The first three can let faulty code pass.
 - A run refuses another run's handle as `:closed`. But two runs that made the same calls can't be told apart, so it may take the handle for one of its own that was opened by the same path, if both may write or neither may.
 - `make_folders` doesn't go back up from a missing folder. If there's no bin, `make_folders("bin/../lib")` gives `:missing`, where `mkdir -p` makes both.
 - The zeros of a gap take real memory. So under a huge quota, a huge `resize` or offset stops the test for lack of it.
-- A call spends no time on scripts that wait elsewhere, unless they list different operations, which costs a little for each such list. But switching a link, or moving a large folder, has each script whose path goes through it resolved again.
+- Many waiting scripts don't slow a call, with two exceptions. Switching a link or moving a large folder takes time for each script whose path goes through it, and every call takes a little for each different list of `operations`.
 - What could survive a power cut takes memory too, though no space: saved bytes that were overwritten, until their file is synced, and a deleted file whose name was saved, until names are saved again. `survivors()` makes six whole trees.
 
 ## What's proved
@@ -155,12 +155,14 @@ Unless a rule below says otherwise, three things are only tested: where a path l
 - **Copies.** A copy that succeeds is a new, writable file with exactly its source's bytes. Nothing else in the tree changes, including its source. That it only needs room for the difference in size is only tested.
 - **Stray handles.** Until the power is cut, a handle that isn't open in a run gives `:closed` there. Another run's handle can only be taken for one that was opened by the same path, and only if both may write or neither may.
 - **Read-only entries.** Each keeps its name and stays in its folder, though that folder can be moved. A read-only file keeps its bytes, and a link its target. A read-only folder keeps its entries, but the files in it can still be written. That `make_read_only` marks its entry is only tested.
+- **Names.** No tree or outcome has a name of more than 255 bytes. That a shorter one is accepted, and which reason a longer one gets, are only tested.
 - **Links.** Resolving a path always ends, whatever the links are. That a loop gives `:link_loop`, and that nothing else does, is only tested.
 - **Escapes.** If a call changes what's at a real path outside the permitted folders, the report has an escape for that path, even if the change is undone later. For a rename, the escape may be for a folder above it. Reporting a write, copy or rename that leaves the same bytes there is only tested.
 - **No false escapes, in part.** A permitted path is never reported as an escape. That a call did touch each path that it's blamed for is only tested, as are an escape's operation, given path and links.
 - **Changes.** `changes` has each real path that differs from the start, as added, removed or modified, and no other. `forbidden_changes` has just those outside the permitted folders, and each is at or below an escape. That no path is listed twice is only tested.
 - **Open handles.** `open_handles` has each handle that wasn't closed, in the order that they were opened, with its path, whether it may write, and where its file is now.
 - **A clean report.** `is_clean()` is true just when there's no escape, and either no handle is open or the power was cut. Then nothing outside the permitted folders differs from the start.
+- **Printing.** A printed report has one line for each item, and no carriage return. What each line says is only tested, and so is how an error prints.
 - **The cut.** Once the report has a `power_cut`, every call that can be refused gives `:power_cut`, and changes nothing, not even a script's count. The operation and path of those errors are only tested.
 - **Syncs.** Only a sync saves anything, and it changes neither the tree nor the escapes. Syncing a file saves just its bytes. Syncing a folder saves either every name or nothing, and which of those it does is only tested.
 - **Outcomes.** There are six, in the order given, with nothing open. Each has just the saved or the latest names, as it says, with their links and read-only marks. In the four that aren't torn, each file has its saved or its latest bytes, as the outcome says. What a torn file holds is only tested, and so are the latest bytes of a deleted file that comes back.
@@ -168,10 +170,10 @@ Unless a rule below says otherwise, three things are only tested: where a path l
 - **Nothing outside is lost.** Outside the permitted folders, no outcome differs from the start, except at or below an escape.
 
 ## What's only tested
-Besides what's named above, these are only tested: why a call is refused, which call a scripted error strikes (on a deleted file too), and how a report prints. Each has examples, and there are these wider tests:
+Besides what's named above, these are only tested: why a call is refused, which call a scripted error strikes (on a deleted file too), and how long calls take. Each has examples, and there are these wider tests:
 - Each kind of call is tried for its name, its escape and its scripted errors (tests/every_call.tests).
-- Random runs, with up to three permitted paths and random scripted errors, are compared with a plain model after every call (tests/random_runs.tests). That covers each answer or error, the whole tree and the whole report, apart from the order of one call's escapes. Other random runs script an error where each deleted file was, or compare all six outcomes with the model's, after every change, or copy each entry of a tree to each other one.
+- Random runs, with up to three permitted paths and random scripted errors, are compared with a plain model after every call (tests/random_runs.tests). That covers each answer or error, the whole tree and the whole report, apart from the order of one call's escapes. Some of their names have 255 or 256 bytes. Other random runs script an error where each deleted file was, or keep many scripts waiting, or compare a script at "/" with one that has no path, or compare all six outcomes with the model's, after every change, or copy each entry of a tree to each other one.
 - About 45,000 random calls on paths, none of them copies, are compared with a real Linux disk (test/against_linux.py). Where two errors apply to one call, or a file to be written has a slash after its name, it only asks that both refuse.
 - Trees with 200,000 files, handles or chained links, or 5,000 levels, take about two seconds each or less (test/large.stet). So do 20,000 synced files in such a tree, with their outcomes, a million synced appends, and 200,000 copies, waiting scripts or permitted paths.
 - Freed space gives its memory back, unless a power cut could bring it back, and a spent fault costs no time (tests/long_runs.tests).
-- Thousands of scripts can wait at once, for each of 45 ways to install files and aim scripts at them (tests/many_scripts.tests). That a waiting script is found wherever its path now leads is tested on random trees (core/watchlist.tests).
+- Thousands of scripts can wait at once, for each of 45 ways to install files and aim scripts at them (tests/many_scripts.tests). That a waiting script is found wherever its path now leads is tested on random trees (core/watchlist.tests). Calls also stay quick beside 100,000 permitted paths of each of five kinds (tests/many_permitted.tests).
