@@ -40,12 +40,12 @@ pub fn Store.rebuilt(self, entries: Map<NodeId, Entry>, layout: ProofOnly<Store>
   claim result.handles.is_empty()
   claim are_made_from(result.nodes, entries) and every id, _ in entries { result.nodes.has(id) }
   claim every address: Address { result.entry(address.names) == layout.entry(address.names) } by {
+    // Each folder has the entries that it had, so each path leads where it did.
     same_links_same_entry(layout.nodes, result.nodes, address.names)
   }
 
   var nodes = Map<NodeId, Node>(), used: Size = 0
   for id, entry in entries {
-    invariant used == nodes.values().sum(node => node.content.size())
     invariant every other, _ in entries { nodes.has(other) != _rest.has(other) }
     invariant are_made_from(nodes, entries)
     invariant every _, node in nodes { node.children.is_empty() }

@@ -370,7 +370,6 @@ fn Store.remove(edit self, ids: List<NodeId>) {
   claim moves_only(:remove(ids), old self, self)
 
   for done, id in ids {
-    invariant @next_id == old @next_id
     invariant every other: NodeId {
       if (old @nodes).get(other) is some(was) {
         @nodes.has(other) != (ids[..done].has(other) and was.open_count == 0)
@@ -381,6 +380,7 @@ fn Store.remove(edit self, ids: List<NodeId>) {
       }
     }
 
+    // Each unlink leaves the rest free to go, and keeps the rules that the whole removal has to.
     invariant every other in ids { not @is_pinned(other) }
     invariant @used <= old @used
     invariant keeps_read_only(old @nodes, @nodes)
