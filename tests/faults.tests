@@ -1,14 +1,15 @@
 import faketree { Error, Fault, Reason, Run, Tree }
+import ./helpers/fixtures { start_in_app, tree_with_tool }
 
 fn start() -> Run {
   var tree = Tree.new()
   tree.add_file("/app/lib/code", "code")
   tree.add_link("/current", "app")
-  tree.start(permitted: ["/app"], quota: 100)
+  start_in_app(tree)
 }
 
 // Writes to a path several times, and returns how each write ended.
-fn outcomes(edit run: Run, path: Str, count: Size) -> List<Reason?> {
+fn try_writes(edit run: Run, path: Str, count: Size) -> List<Reason?> {
   var ends = List<Reason?>()
   for _ in 0..count {
     run.write(path, "x") catch e {
@@ -37,9 +38,9 @@ test "a struck call changes nothing, and isn't an escape" {
 test "a fault lets some calls through, strikes some, and is then spent" {
   var run = start()
   run.script(Fault { reason: :busy, after: 1, times: 2 })
-  expect outcomes(edit run, "/app/a", 4) == [none, :busy, :busy, none]
+  expect try_writes(edit run, "/app/a", 4) == [none, :busy, :busy, none]
   run.script(Fault { reason: :denied, after: 1, times: none })
-  expect outcomes(edit run, "/app/a", 4) == [none, :denied, :denied, :denied]
+  expect try_writes(edit run, "/app/a", 4) == [none, :denied, :denied, :denied]
 }
 
 test "faults that are due together take turns" {
@@ -47,7 +48,7 @@ test "faults that are due together take turns" {
   run.script(Fault { reason: :busy })
   run.script(Fault { reason: :full, after: 1 })
   run.script(Fault { reason: :denied })
-  expect outcomes(edit run, "/app/a", 5) == [:busy, :denied, none, :full, none]
+  expect try_writes(edit run, "/app/a", 5) == [:busy, :denied, none, :full, none]
 }
 
 test "a call that's refused anyway doesn't count" {
@@ -122,11 +123,10 @@ test "a call on a link is matched by the link, and a call through it by what it 
 }
 
 test "a stat that goes back up from a missing folder lands at the first missing name" {
-  var tree = Tree.new()
-  tree.add_file("/app/tool", "version 1")
+  var tree = tree_with_tool()
   tree.add_link("/go", "/app")
   tree.add_link("/app/l", "bin/../tool")
-  var run = tree.start(permitted: ["/app"], quota: 100)
+  var run = start_in_app(tree)
   place = each("/", "/app", "/app/bin", "/app/tool", "/app/bin/x")
   run.script(Fault { reason: :busy, operations: [:stat], path: place, times: none })
   expect run.stat("") is none
@@ -151,8 +151,7 @@ test "a script's path, or a permitted one, leads nowhere if it goes up from a mi
 }
 
 test "a script's path leads where it does at each call, as links and folders come and go" {
-  var tree = Tree.new()
-  tree.add_file("/app/tool", "version 1")
+  var tree = tree_with_tool()
   tree.add_folder("/real")
   var run = tree.start(permitted: ["/"], quota: 100)
   run.script(Fault { reason: :busy, operations: [:copy_file], path: "/app/cur/new", times: none })

@@ -1,42 +1,43 @@
 // A name may have at most 255 bytes, as on Linux.
-import faketree { Error, OpenMode, Operation, Run, Tree }
+import faketree { Error, OpenMode, Run, Tree }
+import ./helpers/fixtures { refusal, start_in_app, tree_with_tool }
 
 const long: Text = "é".repeat(128)
 const fits: Text = "{"é".repeat(127)}a"
 
-fn tree_with_tool() -> Tree {
-  var tree = Tree.new()
-  tree.add_file("/app/tool", "version 1")
+fn tree_with_far_link() -> Tree {
+  var tree = tree_with_tool()
   tree.add_link("/app/far", long)
   tree
 }
 
-fn start() -> Run { tree_with_tool().start(permitted: ["/app"], quota: 100) }
+fn start() -> Run { start_in_app(tree_with_far_link()) }
 
 fn start_read_only_and_full() -> Run {
-  var tree = tree_with_tool()
+  var tree = tree_with_far_link()
   tree.make_read_only("/app")
-  tree.start(permitted: ["/app"], quota: 9)
-}
-
-fn too_long(operation: Operation, path: Str) -> Error {
-  Error { operation, path, reason: :name_too_long }
+  start_in_app(tree, quota: 9)
 }
 
 test "no call makes a name that's too long, and that comes before :read_only and :full" {
   var run = if each(false, true) { start_read_only_and_full() } else { start() }
   path = "/app/{long}"
   mode = each(OpenMode.open_or_create, :create, :create_new)
-  expect run.write(path, "x") fails error and error == too_long(:write, path)
-  expect run.make_folder(path) fails error and error == too_long(:make_folder, path)
-  expect run.make_link(path, "tool") fails error and error == too_long(:make_link, path)
-  expect run.open(path, mode) fails error and error == too_long(:open, path)
-  expect run.copy_file("/app/tool", path) fails error and error == too_long(:copy_file, path)
-  expect run.rename("/app/tool", path) fails error and error == too_long(:rename, "/app/tool")
+  expect run.write(path, "x") fails error and error == refusal(:write, path, :name_too_long)
+  expect run.make_folder(path) fails error and error == refusal(:make_folder, path, :name_too_long)
+  expect run.make_link(path, "tool") fails error
+    and error == refusal(:make_link, path, :name_too_long)
+  expect run.open(path, mode) fails error and error == refusal(:open, path, :name_too_long)
+  expect run.copy_file("/app/tool", path) fails error
+    and error == refusal(:copy_file, path, :name_too_long)
+  expect run.rename("/app/tool", path) fails error
+    and error == refusal(:rename, "/app/tool", :name_too_long)
 
   deep = "/app/new/{long}/x"
-  expect run.make_folders(deep) fails error and error == too_long(:make_folders, deep)
-  expect run.write("/app/far", "x") fails error and error == too_long(:write, "/app/far")
+  expect run.make_folders(deep) fails error
+    and error == refusal(:make_folders, deep, :name_too_long)
+  expect run.write("/app/far", "x") fails error
+    and error == refusal(:write, "/app/far", :name_too_long)
   expect "{run.report()}" == ""
 }
 
@@ -58,9 +59,9 @@ test "a name may have 255 bytes, and a path or a link's target any number" {
 test "a tree can't be built with a name that's too long" {
   var tree = Tree.new()
   path = each("/a/{long}", "/a/{long}/b", "/{long}/a")
-  expect tree.add_file(path, "x") fails error and error == too_long(:write, path)
-  expect tree.add_folder(path) fails error and error == too_long(:make_folders, path)
-  expect tree.add_link(path, "x") fails error and error == too_long(:make_link, path)
+  expect tree.add_file(path, "x") fails error and error == refusal(:write, path, :name_too_long)
+  expect tree.add_folder(path) fails error and error == refusal(:make_folders, path, :name_too_long)
+  expect tree.add_link(path, "x") fails error and error == refusal(:make_link, path, :name_too_long)
   expect tree.list("/").is_empty()
 }
 

@@ -1,5 +1,5 @@
 // What a run costs depends on what it holds now, and not on what it has finished with.
-import faketree { Error, Fault, Run, Tree }
+import faketree { Error, Run, Tree }
 import tasks
 
 const quota = 1_000_000
@@ -107,15 +107,4 @@ test "saved bytes give their memory back once their name can't return" {
 
     expect run.free_space() == quota
   })
-}
-
-// If each call still looked at the spent faults, this would run out of time.
-test "each of many files can have its first write struck" {
-  var run = Tree.new().start(permitted: ["/"], quota: quota)
-  for number in 0..20_000 {
-    path = "/{number}"
-    run.script(Fault { path })
-    expect run.write(path, "x") fails Error { reason: :device_error, .. }
-    run.write(path, "x")
-  }
 }

@@ -1,13 +1,23 @@
-// A call's time doesn't depend on the scripts that are waiting for other calls. If it did, these
-// tests would run out of time.
+// A call's time doesn't depend on the scripts that are spent, or are waiting for other calls. If it
+// did, these tests would run out of time.
 import faketree { Error, Fault, Handle, Operation, Run, Tree }
+import ./helpers/fixtures { start_in_app, tree_with_tool }
+
+test "each of many files can have its first write struck" {
+  var run = Tree.new().start(permitted: ["/"], quota: 1_000_000)
+  for number in 0..20_000 {
+    path = "/{number}"
+    run.script(Fault { path })
+    expect run.write(path, "x") fails Error { reason: :device_error, .. }
+    run.write(path, "x")
+  }
+}
 
 test "each of 20,000 copies can be scripted at the outset" {
   count = 20_000
-  var tree = Tree.new()
-  tree.add_file("/app/tool", "version 1")
+  var tree = tree_with_tool()
   for n in 0..count { tree.add_file("/src/f{n}", "data") }
-  var run = tree.start(permitted: ["/app"], quota: 1 << 30)
+  var run = start_in_app(tree, quota: 1 << 30)
   for n in 0..count {
     run.script(Fault { reason: :busy, operations: [:copy_file], path: "/app/f{n}" })
   }
@@ -100,7 +110,7 @@ test "however files are installed and their scripts are aimed, thousands can wai
     tree.add_link("/app/old/l{n}", "t{n}")
   }
 
-  var run = tree.start(permitted: ["/app"], quota: 1 << 30)
+  var run = start_in_app(tree, quota: 1 << 30)
   if method == :append_once_deleted {
     deleted = List.filled_by(count, n => run.open("/app/old/f{n}", :update))
     run.remove_tree("/app/old")

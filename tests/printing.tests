@@ -1,10 +1,9 @@
 // A path never breaks the line that it's printed in.
 import faketree { Change, Error, Escape, Fault, OpenHandle, Report, Tree }
+import ./helpers/fixtures { tree_with_tool }
 
 test "a newline in a name prints as two characters, in each kind of line" {
-  var tree = Tree.new()
-  tree.add_file("/app/tool", "version 1")
-  var run = tree.start(permitted: [], quota: 100)
+  var run = tree_with_tool().start(permitted: [], quota: 100)
   path = "/app/a\nb"
   file = run.open(path, :create_new)
   run.script(Fault { reason: :busy, operations: [:read], path })

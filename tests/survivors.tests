@@ -1,26 +1,16 @@
 // What a sync saves, and what a power cut then leaves.
-import faketree { Error, Fault, Run, Tree }
-import ./outcomes { in_all, six }
-
-fn machine() -> Tree {
-  var tree = Tree.new()
-  tree.add_file("/app/tool", "version 1")
-  tree
-}
-
-fn start(tree: Tree = machine(), quota: Size = 100) -> Run {
-  tree.start(permitted: ["/app"], quota: quota)
-}
+import faketree { Error, Fault, Run }
+import ./helpers/fixtures { in_all, six, start_in_app, tree_with_tool }
 
 fn twice(take three: List<Text>) -> List<Text> { three + three }
 
 test "the outcomes come in order" {
-  expect start().survivors().map(outcome => "{outcome.names.name} {outcome.bytes.name}")
+  expect start_in_app().survivors().map(outcome => "{outcome.names.name} {outcome.bytes.name}")
     == ["saved saved", "saved torn", "saved latest", "latest saved", "latest torn", "latest latest"]
 }
 
 test "a file that's overwritten in place can be torn, until it's synced" {
-  var run = start()
+  var run = start_in_app()
   run.write("/app/tool", "version 2")
   expect six(run, "/app/tool") == twice(["version 1", "vers", "version 2"])
   run.sync("/app/tool")
@@ -28,7 +18,7 @@ test "a file that's overwritten in place can be torn, until it's synced" {
 }
 
 test "a draft that's renamed without a sync can be torn too" {
-  var run = start()
+  var run = start_in_app()
   run.write("/app/draft", "version 2")
   run.rename("/app/draft", "/app/tool")
   if each(false, true) { run.sync("/") }
@@ -46,7 +36,7 @@ fn install(edit run: Run) {
 }
 
 test "a draft that's synced and then renamed is never torn" {
-  var run = start()
+  var run = start_in_app()
   after = each(0..=4)
   run.script(Fault { reason: :power_cut, after })
   install(edit run) catch error { expect error == run.report().power_cut }
@@ -65,9 +55,9 @@ test "a draft that's synced and then renamed is never torn" {
 }
 
 test "writes and cuts by a handle tear as they should" {
-  var tree = machine()
+  var tree = tree_with_tool()
   tree.add_file("/app/db", "aaaaaaaa")
-  var run = start(tree)
+  var run = start_in_app(tree)
   db = run.open("/app/db", :update)
   run.write_at(db, 2, "XXXX")
   expect six(run, "/app/db") == twice(["aaaaaaaa", "aaXXaaaa", "aaXXXXaa"])
@@ -80,9 +70,9 @@ test "writes and cuts by a handle tear as they should" {
 }
 
 test "a deleted file comes back with the last bytes that it had" {
-  var tree = machine()
+  var tree = tree_with_tool()
   tree.add_file("/app/logs/a", "old")
-  var run = start(tree)
+  var run = start_in_app(tree)
   log = run.open("/app/logs/a", :update)
   run.remove_tree("/app/logs")
   run.append(log, "more")
@@ -92,17 +82,17 @@ test "a deleted file comes back with the last bytes that it had" {
 
   outcomes = run.survivors()
   expect outcomes[3..].all(outcome => outcome.tree.stat("/app/logs") is none)
-  expect start(outcomes[2].tree, quota: 15) fails Error { reason: :full, .. }
-  expect six(start(outcomes[2].tree, quota: 16), "/app/logs/a") == in_all("oldmore")
+  expect start_in_app(outcomes[2].tree, quota: 15) fails Error { reason: :full, .. }
+  expect six(start_in_app(outcomes[2].tree, quota: 16), "/app/logs/a") == in_all("oldmore")
 }
 
 test "a refused sync saves nothing, and outcomes keep links and read-only marks" {
-  var tree = machine()
+  var tree = tree_with_tool()
   tree.add_file("/etc/conf", "conf")
   tree.make_read_only("/etc/conf")
   tree.add_link("/app/conf", "/etc/conf")
   tree.add_link("/app/loop", "/app/loop")
-  var run = start(tree)
+  var run = start_in_app(tree)
   run.sync("/app/conf")
   expect run.sync("/app/loop") fails Error { reason: :link_loop, .. }
   expect run.sync("/app/none") fails Error { reason: :missing, .. }
@@ -127,7 +117,7 @@ test "a refused sync saves nothing, and outcomes keep links and read-only marks"
 }
 
 test "syncing a deleted file saves the bytes that it comes back with" {
-  var run = start()
+  var run = start_in_app()
   tool = run.open("/app/tool", :update)
   run.remove("/app/tool")
   run.append(tool, ".1")
@@ -137,7 +127,7 @@ test "syncing a deleted file saves the bytes that it comes back with" {
 }
 
 test "a folder whose change was undone still saves every name" {
-  var run = start()
+  var run = start_in_app()
   run.write("/app/new", "")
   run.make_folder("/temp")
   run.remove_folder("/temp")
@@ -146,7 +136,7 @@ test "a folder whose change was undone still saves every name" {
 }
 
 test "only write and create empty a file first" {
-  var run = start()
+  var run = start_in_app()
   run.write_at(run.open("/app/tool", :update), 0, "version 1")
   expect six(run, "/app/tool") == in_all("version 1")
   if each(false, true) {
@@ -159,15 +149,15 @@ test "only write and create empty a file first" {
 }
 
 test "a second run starts with all of its tree saved" {
-  var first = start()
+  var first = start_in_app()
   first.write("/app/new", "1234")
-  expect six(start(first.tree), "/app/new") == in_all("1234")
+  expect six(start_in_app(first.tree), "/app/new") == in_all("1234")
 }
 
 test "a run after a cut refuses a handle from before it" {
-  var first = start()
+  var first = start_in_app()
   stale = first.open("/app/tool", :update)
-  var second = start(first.survivors()[each(0..6)].tree)
+  var second = start_in_app(first.survivors()[each(0..6)].tree)
   _ = second.open("/app/tool", :update)
   expect second.append(stale, "x") fails Error { reason: :closed, .. }
 }

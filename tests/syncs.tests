@@ -1,15 +1,15 @@
 // What a sync accepts and refuses. survivors.tests has what it saves.
-import faketree { Error, Fault, Run, Tree }
+import faketree { Error, Fault, Run }
+import ./helpers/fixtures { start_in_app, tree_with_tool }
 
 fn start() -> Run {
-  var tree = Tree.new()
-  tree.add_file("/app/tool", "version 1")
+  var tree = tree_with_tool()
   tree.add_file("/etc/conf", "conf")
   tree.make_read_only("/etc/conf")
   tree.add_link("/app/conf", "/etc/conf")
   tree.add_link("/app/loop", "loop")
   tree.add_link("/app/dangling", "none")
-  tree.start(permitted: ["/app"], quota: 13)
+  start_in_app(tree, quota: 13)
 }
 
 test "a sync needs no space, permission or right to write" {
@@ -24,8 +24,8 @@ test "a sync needs no space, permission or right to write" {
 test "a sync refuses the paths that real_path does" {
   var run = start()
   path = each("", "a\0", "/app/none", "/app/dangling", "/app/loop", "/app/tool/", "/none/..")
-  _ = run.real_path(path) catch refusal {
-    expect run.sync(path) fails error and error == Error { ..refusal, operation: :sync }
+  _ = run.real_path(path) catch refused {
+    expect run.sync(path) fails error and error == Error { ..refused, operation: :sync }
     return
   }
 
