@@ -177,3 +177,15 @@ Besides what's named above, these are only tested: why a call is refused, which 
 - Trees with 200,000 files, handles or chained links, or 5,000 levels, take about two seconds each or less (test/large.stet). So do 20,000 synced files in such a tree, with their outcomes, a million synced appends, and 200,000 copies, waiting scripts or permitted paths.
 - Freed space gives its memory back, unless a power cut could bring it back, and a spent fault costs no time (tests/long_runs.tests).
 - Thousands of scripts can wait at once, for each of 45 ways to install files and aim scripts at them (tests/many_scripts.tests). That a waiting script is found wherever its path now leads is tested on random trees (core/watchlist.tests). Calls also stay quick beside 100,000 permitted paths of each of five kinds (tests/many_permitted.tests).
+
+## Working on the package
+Check a change with `stet prove --thorough`, and then `stet test --thorough --scripts`. NOTES.md has the rules that it must keep.
+
+| Where | What's there |
+|-|-|
+| The top folder | The module that users import, which is faketree.stet and its parts |
+| core/ | The private modules that it's built on, with their own tests beside them |
+| tests/ | Tests of the package as a user sees it, which `stet test` runs. The code that they share is in tests/helpers/ |
+| test/ | Programs that time a built package or compare it with a real disk. Stet looks for them under this name, and only runs them with `--scripts` |
+| against_linux/ | The fake's half of test/against_linux.py. It's outside test/, where Stet would take it for a script |
+| demo/ | An installer that's tested through a port |

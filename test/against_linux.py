@@ -47,7 +47,7 @@ def stays_inside(root, path):
 
 
 def make_folders(root, path):
-    """Like `mkdir -p`, except that it won't go back up from a folder that's missing (NOTES.md)."""
+    """Like `mkdir -p`, except that it won't go back up from a folder that's missing (README.md)."""
     names = [name for name in path.removeprefix(root).split("/") if name]
     for count in range(1, len(names) + 1):
         folder = "/".join([root] + names[:count])
@@ -156,7 +156,8 @@ def main():
 
     with tempfile.TemporaryDirectory() as folder:
         replay = f"{folder}/replay"
-        subprocess.run(["stet", "build", "tests/replay.stet", "--dev", "-o", replay], check=True)
+        source = "against_linux/replay.stet"
+        subprocess.run(["stet", "build", source, "--dev", "-o", replay], check=True)
         expected = []
         for seed in range(350):
             with tempfile.TemporaryDirectory(dir=folder) as root:
