@@ -62,6 +62,22 @@ test "a replaced file that's open keeps its bytes and its space" {
   expect run.free_space() == 9
 }
 
+test "a copy deletes the open file that it replaces, even if their bytes are the same" {
+  var tree = tree_with_tool()
+  tree.add_file("/app/same", "version 1")
+  var run = start_in_app(tree)
+  replaced = run.open("/app/tool", :update)
+  run.copy_file("/app/same", "/app/tool")
+  run.append(replaced, "!")
+  expect run.read("/app/tool") == "version 1".bytes
+  expect "{run.report()}" == "left open: /app/tool, which is deleted"
+
+  // The deleted file takes space until a second run starts.
+  left = copy run.tree
+  expect run.tree.used_space() == 28 and left.used_space() == 28
+  expect start_in_app(left, quota: 18).tree.used_space() == 18
+}
+
 test "a copy is refused for the first reason that applies" {
   var tree = tree_with_source()
   tree.add_link("/app/same", "/app/tool")

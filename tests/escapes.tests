@@ -1,4 +1,5 @@
 import faketree { Error, Escape, Run, Tree }
+import ./helpers/fixtures { start_in_app, tree_with_tool }
 
 fn start(permitted: Str = "/app") -> Run {
   var tree = Tree.new()
@@ -63,6 +64,25 @@ test "reading outside, a refused write, and changing only a link aren't escapes"
   run.make_link("/app/root", "/")
   run.remove_tree("/app")
   expect run.report().is_clean()
+}
+
+test "a call that leaves the same bytes outside is an escape only if it writes them" {
+  var tree = tree_with_tool()
+  tree.add_file("/etc/conf", "conf")
+  var run = start_in_app(tree)
+  conf = run.open("/etc/conf", :update)
+  run.append(conf, "")
+  run.rename("/etc/conf", "/etc/conf")
+  expect run.report().escapes.is_empty()
+
+  run.resize(conf, 4)
+  run.close(conf)
+  for _ in 0..2 { run.write("/etc/conf", "conf") }
+  expect not run.report().is_clean()
+  expect "{run.report()}" == """
+    escaped: resize /etc/conf changed /etc/conf
+    escaped: write /etc/conf changed /etc/conf
+    """
 }
 
 test "both ends of a rename are judged" {

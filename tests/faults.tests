@@ -51,6 +51,20 @@ test "faults that are due together take turns" {
   expect try_writes(edit run, "/app/a", 5) == [:busy, :denied, none, :full, none]
 }
 
+test "faults take turns in the order that they were scripted, whatever each is aimed at" {
+  var run = start_in_app()
+  run.script(Fault { reason: :busy, path: "/app" })
+  run.script(Fault { reason: :denied, operations: [:write] })
+  run.script(Fault { reason: :full, operations: [:write, :read], path: "/app/tool" })
+  expect try_writes(edit run, "/app/tool", 4) == [:busy, :denied, :full, none]
+
+  // Each counts from when it was scripted, so these two are due at the same call.
+  run.script(Fault { reason: :busy, after: 2 })
+  run.write("/app/tool", "x")
+  run.script(Fault { reason: :denied, after: 1 })
+  expect try_writes(edit run, "/app/tool", 4) == [none, :busy, :denied, none]
+}
+
 test "a call that's refused anyway doesn't count" {
   var run = start()
   run.script(Fault {})
@@ -108,6 +122,30 @@ test "a fault that never struck is reported, but isn't held against the run" {
     removed /app/lib/code
     never struck: device_error for rename or remove at /app, after 1
     """
+}
+
+test "unused faults are reported in order, even one that may strike no calls" {
+  var run = start_in_app()
+  run.script(Fault { reason: :busy })
+  run.script(Fault { reason: :denied, times: 0 })
+  run.script(Fault { reason: :full, operations: [:remove] })
+  run.script(Fault { reason: :device_error, path: "/etc" })
+  expect try_writes(edit run, "/app/tool", 2) == [:busy, none]
+  expect "{run.report()}" == """
+    modified /app/tool
+    never struck: denied for any call, after 0
+    never struck: full for remove, after 0
+    never struck: device_error for any call at /etc, after 0
+    """
+}
+
+test "a stat of the empty path is only struck by a fault with no path" {
+  var run = start_in_app()
+  run.script(Fault { reason: :denied, path: "/" })
+  run.script(Fault { reason: :busy })
+  expect run.stat("") fails Error { path: "", reason: :busy, .. }
+  expect run.stat("") is none
+  expect run.stat("/") fails Error { reason: :denied, .. }
 }
 
 test "a call on a link is matched by the link, and a call through it by what it leads to" {
@@ -168,4 +206,25 @@ test "a script's path leads where it does at each call, as links and folders com
 
   run.remove("/app/cur")
   run.copy_file("/app/tool", "/real/new")
+}
+
+test "many waiting scripts all follow a link that's switched" {
+  var tree = tree_with_tool()
+  tree.add_folder("/app/v1")
+  tree.add_folder("/app/v2")
+  tree.add_link("/app/cur", "v1")
+  var run = start_in_app(tree)
+  for n in 0..50 {
+    run.script(Fault { reason: :busy, operations: [:write], path: "/app/cur/f{n}" })
+  }
+
+  run.write("/app/v2/f0", "x")
+  expect run.write("/app/v1/f0", "x") fails Error { reason: :busy, .. }
+
+  run.make_link("/app/next", "v2")
+  run.rename("/app/next", "/app/cur")
+  run.write("/app/v1/f1", "x")
+  expect run.write("/app/v2/f1", "x") fails Error { reason: :busy, .. }
+  unused = run.report().unused_faults
+  expect unused.size == 48 and unused[0].path == "/app/cur/f2"
 }

@@ -135,6 +135,19 @@ test "a folder whose change was undone still saves every name" {
   expect six(run, "/app/new") == in_all("")
 }
 
+test "a moved folder's files are at their old paths until the folder that holds it is synced" {
+  var tree = tree_with_tool()
+  tree.add_file("/app/v1/lib", "code")
+  var run = start_in_app(tree)
+  run.rename("/app/v1", "/app/v2")
+  run.sync("/app/v2/lib")
+  run.sync("/app/v2")
+  expect six(run, "/app/v1/lib") == ["code", "code", "code", "-", "-", "-"]
+  expect six(run, "/app/v2/lib") == ["-", "-", "-", "code", "code", "code"]
+  run.sync("/app")
+  expect six(run, "/app/v1/lib") == in_all("-") and six(run, "/app/v2/lib") == in_all("code")
+}
+
 test "only write and create empty a file first" {
   var run = start_in_app()
   run.write_at(run.open("/app/tool", :update), 0, "version 1")
