@@ -8,8 +8,9 @@ part tree, run, handles, judge, faults, schedule, report, survivors
 import ./core/changes
 import ./core/disk { Disk }
 import ./core/lookup { LastLink }
+import ./core/matching { Landing }
 import ./core/paths { Address, is_one_line, lies_in, printed, spelled }
-import ./core/plans { Landing, Plan }
+import ./core/plans { Plan }
 import ./core/reasons
 import ./core/store {
   Content, Effect, NodeId, Opening, Store, differ_at, gains_only_file, is_left_alone, is_spliced,

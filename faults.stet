@@ -1,4 +1,5 @@
-// Scripted errors.
+// Scripted errors, which are called faults here. A fault matches a call if its operations do, and
+// so does its path if it has one. core/matching.stet decides that of a path.
 part of faketree
 
 // An error to give to some of a run's calls. It only matches a call that would otherwise have
@@ -18,6 +19,11 @@ pub data Fault {
   after: Size = 0,
   // The number of calls that it then strikes, or none for all of them.
   times: Size? = 1,
+}
+
+// Whether a fault that lists these operations is for a kind of call.
+fn operations_match(listed: [Operation], operation: Operation) -> Bool {
+  if listed.is_empty() { operation != :close } else { listed.has(operation) }
 }
 
 Fault is Shown {
@@ -49,4 +55,9 @@ fn Run.admit(edit self, call: Call, landing: Landing) fails Error {
   reason = @schedule.strike(@tree.store, call.operation, landing) else return
   if reason == :power_cut { @power_cut = call.error(reason) }
   fail call.error(reason)
+}
+
+// Like `admit`, for a call that has looked its path up and found its answer.
+fn Run.admit_lookup(edit self, call: Call, last_link: LastLink) fails Error {
+  @admit(call, Landing.of_lookup(@tree.store, call.path, last_link))
 }

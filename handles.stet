@@ -168,7 +168,7 @@ spec fn Run.may_write_deleted(self, handle: Handle, size: Int) -> Bool {
 // Returns a handle's file, for an operation that doesn't write to it.
 fn Run.use_handle(edit self, operation: Operation, handle: Handle) -> NodeId fails Error {
   opening = @opening(operation, handle)
-  landing = plans.landing_on(@tree.store, opening.file)
+  landing = Landing.of_entry(@tree.store, opening.file)
   @admit(Call { operation, path: opening.path }, landing)
   opening.file
 }

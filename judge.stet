@@ -32,7 +32,7 @@ type Judge { permitted: Set<Text>, sizes: Set<Int>, escapes: Set<Escape> = Set()
 fn Judge.new(start: Store, permitted: [Str]) -> Judge fails Error {
   var real_paths = Set<Text>(), sizes = Set<Int>()
   for path in permitted {
-    real_path = lookup.destination(start, path) catch reason {
+    real_path = lookup.follow(start, path).end.real_path(start) catch reason {
       fail Error { operation: :start, path, reason }
     }
 

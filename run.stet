@@ -113,42 +113,42 @@ pub fn Run.free_space(self) -> Size {
 pub fn Run.read(edit self, path: Str) -> List<u8> fails Error {
   call = @begin(:read, path)
   bytes = @tree.read(path)
-  @look(call, :follow)
+  @admit_lookup(call, :follow)
   bytes
 }
 
 pub fn Run.read_link(edit self, path: Str) -> Text fails Error {
   call = @begin(:read_link, path)
   target = @tree.read_link(path)
-  @look(call, :keep)
+  @admit_lookup(call, :keep)
   target
 }
 
 pub fn Run.real_path(edit self, path: Str) -> Text fails Error {
   call = @begin(:real_path, path)
   resolved = @tree.real_path(path)
-  @look(call, :follow)
+  @admit_lookup(call, :follow)
   resolved
 }
 
 pub fn Run.list(edit self, path: Str) -> List<Text> fails Error {
   call = @begin(:list, path)
   names = @tree.list(path)
-  @look(call, :follow)
+  @admit_lookup(call, :follow)
   names
 }
 
 pub fn Run.stat(edit self, path: Str) -> Stat? fails Error {
   call = @begin(:stat, path)
   found = @tree.stat(path)
-  @look(call, :follow)
+  @admit_lookup(call, :follow)
   found
 }
 
 pub fn Run.stat_no_follow(edit self, path: Str) -> Stat? fails Error {
   call = @begin(:stat, path)
   found = @tree.stat_no_follow(path)
-  @look(call, :keep)
+  @admit_lookup(call, :keep)
   found
 }
 
@@ -180,7 +180,8 @@ pub fn Run.copy_file(edit self, from: Str, to: Str) fails Error {
 
   call = @begin(:copy_file, to)
   source = @tree.find_file(Call { ..call, path: from })
-  @perform(call, plans.copy_file(@tree.store, source, to) catch reason { fail call.error(reason) })
+  plan = plans.copy_file(@tree.store, source, to) catch reason { fail call.error(reason) }
+  @perform(call, plan, source)
 }
 
 // Makes a folder that doesn't exist, in one that does.
@@ -244,7 +245,7 @@ pub fn Run.sync(edit self, path: Str) fails Error {
 
   call = @begin(:sync, path)
   id = @tree.find(call, :follow)
-  @look(call, :follow)
+  @admit_lookup(call, :follow)
   @disk.sync(@tree.store, id)
 }
 
@@ -258,19 +259,8 @@ fn Run.check_power(self, operation: Operation, path: Str) fails Error {
   if @power_cut is not none { fail Error { operation, path, reason: :power_cut } }
 }
 
-// Shows the faults a call that has found its answer, and changes nothing.
-fn Run.look(edit self, call: Call, last_link: LastLink) fails Error {
-  // A `stat` of the empty path has an answer, but lands nowhere.
-  if call.path.is_empty() { return @admit(call, :named([])) }
-  reached = lookup.furthest(@tree.store, call.path, last_link) catch _ {
-    panic("the call has just followed this path")
-  }
-
-  @admit(call, :named([reached]))
-}
-
-// Every change to the tree's entries goes through here.
-fn Run.perform(edit self, call: Call, take plan: Plan) fails Error {
+// Every change to the tree's entries goes through here. `source` is the file that a copy reads.
+fn Run.perform(edit self, call: Call, take plan: Plan, source: NodeId? = none) fails Error {
   claim if succeeds {
     every real_path in plans.touched_by(old @tree.store, old plan.effect) {
       @judge.accounts_for(real_path)
@@ -306,8 +296,8 @@ fn Run.perform(edit self, call: Call, take plan: Plan) fails Error {
   if @tree.store.refusal(plan.effect) is some(reason) { fail call.error(reason) }
   if @tree.store.space_for(plan.effect) > @free_space() { fail call.error(:full) }
   touched = plans.touched_by(@tree.store, plan.effect)
-  @admit(call, plan.landing(@tree.store, touched))
-  Plan { effect, links, .. } = take plan
+  @admit(call, Landing.of_change(@tree.store, plan.effect, touched, source))
+  Plan { effect, links } = take plan
   @judge.observe(call, links, touched)
   @schedule.observe(@tree.store, effect, touched)
   @disk.observe(@tree.store, effect)

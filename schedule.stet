@@ -36,10 +36,6 @@ fn Queue.due(self) -> Int? {
   if turn.due_at == @passed { turn.number } else { none }
 }
 
-fn Group.is_for(self, operation: Operation) -> Bool {
-  if @operations.is_empty() { operation != :close } else { @operations.has(operation) }
-}
-
 fn Schedule.add(edit self, take fault: Fault) {
   number = @next_number
   @next_number += 1
@@ -67,7 +63,7 @@ fn Schedule.strike(edit self, current: Store, operation: Operation, landing: Lan
   if @faults.is_empty() { return none }
   var matching = List<Position>()
   for index, edit group in @groups {
-    if not group.is_for(operation) { continue }
+    if not operations_match(group.operations, operation) { continue }
     if group.queues.position(none) is some(queue) {
       matching.push(Position { group: index, queue })
     }

@@ -8,7 +8,7 @@ import ./store { NodeId, Place, Store, root }
 // `is_link_target` says that the name came from a link, which therefore dangles.
 pub data Gap { place: Place, below: List<Text>, is_link_target: Bool }
 
-fn Gap.goes_up(self) -> Bool { @below.has("..") }
+pub fn Gap.goes_up(self) -> Bool { @below.has("..") }
 
 pub fn Gap.names_below(self) -> List<Text> fails Reason {
   // There's no going back up from a folder that isn't there.
@@ -35,21 +35,20 @@ pub type LastLink = follow | keep
 
 type Step = name(Str) | end_of_link(NodeId)
 
-// A relative path starts at the root, as an absolute one does. If there's a real path `vacated`,
-// any file or link at or above it is taken to be missing.
-pub fn follow(store: Store, path: Str, last_link: LastLink = :follow, vacated: Str? = none) -> Route
-    fails Reason {
+// A relative path starts at the root, as an absolute one does.
+pub fn follow(store: Store, path: Str, last_link: LastLink = :follow) -> Route fails Reason {
   claim terminates
 
-  walk(store, path, last_link, vacated, (_, _) => {})
+  walk(store, path, last_link, is_hidden: _ => false, visit: (_, _) => {})
 }
 
-// Like `follow`, and shows `visit` each step, dots too, with the folder that it's taken from.
+// Like `follow`, but an entry that `is_hidden` picks is taken to be missing. It also shows `visit`
+// each step, dots too, with the folder that it's taken from.
 pub fn walk(
   store: Store,
   path: Str,
   last_link: LastLink,
-  vacated: Str?,
+  is_hidden: fn(NodeId) -> Bool,
   visit: fn(NodeId, Str),
 ) -> Route fails Reason {
   claim terminates
@@ -84,9 +83,7 @@ pub fn walk(
 
     child = folder.children.get(name)
       else return Route { end: :missing(gap_at(at, name, pending)), links }
-    if vacated is some(real_path)
-        and store.node(child).content is not :folder
-        and paths.is_within(real_path, store.path_to(Place { folder: at, name })) {
+    if is_hidden(child) {
       return Route { end: :missing(gap_at(at, name, pending)), links }
     }
 
@@ -165,25 +162,8 @@ pub fn real_path(store: Store, id: NodeId) -> Text? {
   if id == root { "/" } else { store.path_to(try store.node(id).place) }
 }
 
-// Returns the real path that a path leads to, or would once its missing names had been made.
-pub fn destination(
-  store: Store,
-  path: Str,
-  last_link: LastLink = :follow,
-  vacated: Str? = none,
-) -> Text fails Reason {
-  follow(store, path, last_link, vacated).end.destination(store)
-}
-
-// Like `destination`, but a path that goes back up from a missing folder stops at the first name
-// that's missing.
-pub fn furthest(store: Store, path: Str, last_link: LastLink) -> Text fails Reason {
-  end = follow(store, path, last_link).end
-  if end is :missing(gap) and gap.goes_up() { return store.path_to(gap.place) }
-  end.destination(store)
-}
-
-pub fn End.destination(self, store: Store) -> Text fails Reason {
+// Returns the real path that a path ends at, or would once its missing names had been made.
+pub fn End.real_path(self, store: Store) -> Text fails Reason {
   claim if succeeds { result.starts_with("/") }
 
   match self {

@@ -4,8 +4,8 @@ import ./paths { Address, spelled }
 import ./reasons { Reason }
 import ./store { Addition, Content, Effect, NodeId, Opening, Place, Splice, Store }
 
-// `links` are those on the way to what the request changes. `source` is the file that a copy reads.
-pub data Plan { effect: Effect, links: List<Text>, source: NodeId? = none }
+// `links` are those on the way to what the request changes.
+pub data Plan { effect: Effect, links: List<Text> }
 
 // Returns the real paths that an effect would change. For a move they're its two ends, and a
 // deleted file has none.
@@ -39,23 +39,6 @@ pub fn touched_by(store: Store, effect: Effect) -> List<Text> {
     :remove(ids) => ids.map(id => store.path_to(store.place_of(id)))
     :move(id, to) => [store.path_to(store.place_of(id)), store.path_to(to)]
     :leave(_) => []
-  }
-}
-
-// Where a call lands: at some real paths, or on a deleted file, at the one that it last had.
-pub type Landing = named(List<Text>) | deleted(Text)
-
-// Returns where a call on an entry lands.
-pub fn landing_on(store: Store, id: NodeId) -> Landing {
-  if store.node(id).last_path is some(path) { :deleted(path) } else { :named(paths_of(store, id)) }
-}
-
-// Returns where a plan lands, given the real paths that it changes. A copy lands at its source too.
-pub fn Plan.landing(self, store: Store, touched: [Text]) -> Landing {
-  if @source is some(source) { return :named(paths_of(store, source) + touched) }
-  match @effect {
-    :leave(id) | :splice(Splice { file: id, .. }) if touched.is_empty() => landing_on(store, id)
-    else => :named(copy touched)
   }
 }
 
@@ -130,7 +113,7 @@ pub fn copy_file(store: Store, source: NodeId, to: Str) -> Plan fails Reason {
     :missing(gap) => new_file(gap, bytes)
   }
 
-  Plan { effect, links: route.links, source }
+  Plan { effect, links: route.links }
 }
 
 fn new_file(gap: Gap, bytes: [u8]) -> Effect fails Reason {

@@ -1,10 +1,10 @@
 // Finds which of many paths lead to where a call lands, without resolving them all at each call.
 //
 // Each path is filed under the real paths that its walk depends on, until an effect changes one of
-// those. Filing only suggests paths, and `reaches` decides.
+// those. Filing only suggests paths, and `matching.path_matches` decides.
 import ./lookup
+import ./matching { Landing }
 import ./paths
-import ./plans { Landing }
 import ./store { Effect, NodeId, Place, Store }
 
 // How a watched path depends on a real one. A folder and a missing name lead to the same place, so
@@ -51,12 +51,12 @@ pub fn Watchlist.reaching(edit self, store: Store, landing: Landing) -> List<Tex
   if @loose.size + @filed.size > @few { @file_those_due(store) }
   var found = List<Text>()
   for path, _ in @loose {
-    if reaches(store, path, landing) { found.push(path) }
+    if matching.path_matches(store, path, landing) { found.push(path) }
   }
 
   if @filed.is_empty() { return found }
   for path in @suggestions(store, landing) {
-    if reaches(store, path, landing) { found.push(path) }
+    if matching.path_matches(store, path, landing) { found.push(path) }
   }
 
   found
@@ -95,7 +95,7 @@ fn Watchlist.suggestions(edit self, store: Store, landing: Landing) -> Set<Text>
 fn Watchlist.file_as_vacated(edit self, store: Store, last_path: Text) {
   for above in @tops_of([last_path]) {
     for path in @by_tie.swap_remove(Tie { role: :meets, real_path: above }) else continue {
-      top = lookup.destination(store, path, vacated: last_path) catch _ { continue }
+      top = matching.target_for_deleted(store, path, last_path) else continue
       @file(path, Tie { role: :ends_at, real_path: top })
     }
   }
@@ -178,10 +178,10 @@ fn Watchlist.loosen(edit self, path: Str) {
 
 fn ties_of(store: Store, path: Str) -> Set<Tie> {
   var ties = Set<Tie>()
-  for real_path in destinations(store, path) { ties.add(Tie { role: :ends_at, real_path }) }
+  for real_path in matching.targets_of(store, path) { ties.add(Tie { role: :ends_at, real_path }) }
 
   // A path that runs into a loop or a file still depends on all that it met on the way.
-  route = lookup.walk(store, path, :follow, none, (folder, name) => {
+  route = lookup.walk(store, path, :follow, is_hidden: _ => false, visit: (folder, name) => {
     if name == ".." {
       real_path = lookup.real_path(store, folder) else panic("a folder isn't deleted")
       ties.add(Tie { role: :needs_folder, real_path })
@@ -210,31 +210,4 @@ fn ties_of(store: Store, path: Str) -> Set<Tie> {
   }
 
   ties
-}
-
-// Whether a call lands at or below where a path leads.
-fn reaches(store: Store, path: Str, landing: Landing) -> Bool {
-  tops = destinations(store, path)
-  match landing {
-    :named(reached) => tops.any(top => reached.any(real_path => paths.is_within(real_path, top)))
-    :deleted(last_path) => {
-      if tops.any(top => paths.is_within(last_path, top)) { return true }
-
-      // A file or a link may have taken the name of the file, or of one of its folders.
-      top = lookup.destination(store, path, vacated: last_path) catch _ { return false }
-      paths.is_within(last_path, top)
-    }
-  }
-}
-
-// If a path is a link's, it stands for both the link and what that leads to. It leads nowhere if it
-// runs into a loop or a file.
-fn destinations(store: Store, path: Str) -> List<Text> {
-  end = lookup.follow(store, path, :keep).end catch _ { return [] }
-  var found: List<Text> = [end.destination(store) catch _ { return [] }]
-  if end is :found(id) and store.node(id).content is :link(_) {
-    found.push(lookup.destination(store, path) catch _ { return found })
-  }
-
-  found
 }

@@ -47,7 +47,7 @@ test "as a tree changes, a watchlist finds just the paths that a look at each wo
     for _ in 0..rng.below(8) {
       place = plain_path(edit rng)
       landing: Landing = if rng.below(2) == 0 { :named([place]) } else { :deleted(place) }
-      expected = watched.keys().filter(other => reaches(store, other, landing))
+      expected = watched.keys().filter(other => matching.path_matches(store, other, landing))
       expect watchlist.reaching(store, landing).sorted() == expected.sorted()
     }
   }
