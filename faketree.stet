@@ -9,6 +9,7 @@ import ./core/changes
 import ./core/disk { Disk }
 import ./core/lookup { LastLink }
 import ./core/matching { Landing }
+import ./core/path_lengths { PathLengths }
 import ./core/paths { Address, is_one_line, lies_in, printed, spelled }
 import ./core/plans { Plan }
 import ./core/reasons

@@ -20,33 +20,31 @@ Escape is Shown {
   }
 }
 
-// `sizes` has the permitted paths' sizes, so that a check only looks for the folders of those
-// sizes.
-type Judge { permitted: Set<Text>, sizes: Set<Int>, escapes: Set<Escape> = Set() }
-  claim every folder in @permitted { @sizes.has(folder.size) and folder.starts_with("/") }
+type Judge { permitted: Set<Text>, lengths: PathLengths, escapes: Set<Escape> = Set() }
+  claim every folder in @permitted { @lengths.knows(folder) }
   // A run is never blamed for what it was permitted to do.
   claim every escape in @escapes {
     every folder in @permitted { not lies_in(escape.real_path, folder) }
   }
 
 fn Judge.new(start: Store, permitted: [Str]) -> Judge fails Error {
-  var real_paths = Set<Text>(), sizes = Set<Int>()
+  var real_paths = Set<Text>(), lengths = PathLengths.new()
   for path in permitted {
     real_path = lookup.follow(start, path).end.real_path(start) catch reason {
       fail Error { operation: :start, path, reason }
     }
 
     real_paths.add(real_path)
-    sizes.add(real_path.size)
+    lengths.add(real_path)
   }
 
-  Judge { permitted: real_paths, sizes }
+  Judge { permitted: real_paths, lengths }
 }
 
 fn Judge.permits(self, real_path: Str) -> Bool {
   claim result == @allows(real_path)
 
-  @sizes.any(size => paths.top_of(real_path, size) is some(top) and @permitted.has(top))
+  @lengths.has_at_or_above(real_path, @permitted)
 }
 
 // Takes note of a call that changes the given real paths.

@@ -85,19 +85,6 @@ pub fn is_within(path: Str, folder: Str) -> Bool {
   folder == "/" or path == folder or (path.starts_with(folder) and path.get(folder.size) == '/')
 }
 
-// Returns the real path of this size that a real path is within, if there is one.
-pub fn top_of(path: Str, size: Int) -> Str? {
-  claim if result is some(top) { lies_in(path, top) }
-  claim every folder: Text {
-    if folder.size == size and folder.starts_with("/") and lies_in(path, folder) {
-      result is some(top) and top == folder
-    }
-  }
-
-  if size == 1 { return "/" }
-  if size == path.size or path.get(size) == '/' { path.slice(0, size) } else { none }
-}
-
 test is_name {
   "..." => true
   ""    => false

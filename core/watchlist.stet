@@ -4,6 +4,7 @@
 // those. Filing only suggests paths, and `matching.path_matches` decides.
 import ./lookup
 import ./matching { Landing }
+import ./path_lengths { PathLengths }
 import ./paths
 import ./store { Effect, NodeId, Place, Store }
 
@@ -27,8 +28,8 @@ pub type Watchlist {
   loose: Map<Text, Size> = Map(),
   filed: Map<Text, List<Tie>> = Map(),
   by_tie: Map<Tie, Set<Text>> = Map(),
-  // The size of each real path that has been in a tie.
-  sizes: Set<Int> = Set(),
+  // These are of each real path that has been in a tie.
+  lengths: PathLengths = PathLengths.new(),
   // To file a path costs as much as to resolve it many times. So none is filed while there are only
   // this many, and one that an effect has loosened waits for this many calls, in case it's loosened
   // again. This changes no answer.
@@ -78,10 +79,10 @@ fn Watchlist.file_those_due(edit self, store: Store) {
 // Returns the filed paths that may reach a landing.
 fn Watchlist.suggestions(edit self, store: Store, landing: Landing) -> Set<Text> {
   tops = match landing {
-    :named(real_paths) => @tops_of(real_paths)
+    :named(real_paths) => @lengths.candidates(real_paths)
     :deleted(last_path) => {
       @file_as_vacated(store, last_path)
-      @tops_of([last_path])
+      @lengths.candidates([last_path])
     }
   }
 
@@ -93,24 +94,12 @@ fn Watchlist.suggestions(edit self, store: Store, landing: Landing) -> Set<Text>
 // Files each path that meets a file or a link above a deleted file by where it would lead without
 // it.
 fn Watchlist.file_as_vacated(edit self, store: Store, last_path: Text) {
-  for above in @tops_of([last_path]) {
+  for above in @lengths.candidates([last_path]) {
     for path in @by_tie.swap_remove(Tie { role: :meets, real_path: above }) else continue {
       top = matching.target_for_deleted(store, path, last_path) else continue
       @file(path, Tie { role: :ends_at, real_path: top })
     }
   }
-}
-
-// Returns the real paths at or above these that could be in a tie.
-fn Watchlist.tops_of(self, real_paths: [Text]) -> Set<Text> {
-  var tops = Set<Text>()
-  for real_path in real_paths {
-    for size in @sizes {
-      if paths.top_of(real_path, size) is some(top) { tops.add(top) }
-    }
-  }
-
-  tops
 }
 
 // Takes note of an effect that's about to be applied at these real paths.
@@ -159,7 +148,7 @@ fn Watchlist.tied(self, role: Role, real_path: Str) -> List<Text> {
 fn Watchlist.file(edit self, path: Str, tie: Tie) {
   @filed[path].push(tie)
   @by_tie.get_or_insert(tie, Set()).add(path)
-  @sizes.add(tie.real_path.size)
+  @lengths.add(tie.real_path)
 }
 
 fn Watchlist.loosen_all(edit self, role: Role, real_path: Str) {
