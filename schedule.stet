@@ -68,7 +68,7 @@ fn Schedule.strike(edit self, current: Store, operation: Operation, landing: Lan
       matching.push(Position { group: index, queue })
     }
 
-    for path in take group.watchlist.reaching(current, landing) {
+    for path in take group.watchlist.matches(current, landing) {
       queue = group.queues.position(path) else panic("each watched path has a queue")
       matching.push(Position { group: index, queue })
     }

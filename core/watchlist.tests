@@ -27,7 +27,9 @@ fn random_plan(edit rng: random.Rng, store: Store) -> Plan fails Reason {
 
 test "as a tree changes, a watchlist finds just the paths that a look at each would" (seed: Int) {
   var rng = random.new(seed), store = Store.new()
-  var watchlist = Watchlist.new(few: rng.below(3)), watched = Set<Text>()
+  var watchlist =
+    Watchlist.new(max_paths_without_index: rng.below(3), calls_before_reindexing: rng.below(3))
+  var watched = Set<Text>()
   most = 1 + rng.below(20)
   for _ in 0..200 {
     path = if rng.below(2) == 0 { odd_path(edit rng) } else { plain_path(edit rng) }
@@ -48,11 +50,13 @@ test "as a tree changes, a watchlist finds just the paths that a look at each wo
       place = plain_path(edit rng)
       landing: Landing = if rng.below(2) == 0 { :named([place]) } else { :deleted(place) }
       expected = watched.keys().filter(other => matching.path_matches(store, other, landing))
-      expect watchlist.reaching(store, landing).sorted() == expected.sorted()
+      expect watchlist.matches(store, landing).sorted() == expected.sorted()
     }
   }
 
   // Nothing is kept for a path that's no longer watched.
   for path in watched { watchlist.remove(path) }
-  expect watchlist.loose.is_empty() and watchlist.filed.is_empty() and watchlist.by_tie.is_empty()
+  expect watchlist.unindexed.is_empty()
+    and watchlist.indexed.is_empty()
+    and watchlist.index.is_empty()
 }
