@@ -74,7 +74,7 @@ fn Store.remove(edit self, ids: List<NodeId>) {
 }
 
 fn Store.move(edit self, id: NodeId, to: Place) {
-  proved require @refusal_to_move(id, to) is none
+  proved require @refusal(:move(id, to)) is none
   claim @used <= old @used
   claim keeps_open_files(old @nodes, @nodes) and keeps_looks(old @nodes, @nodes)
   claim stays_within(:move(id, to), old self, self)
@@ -110,7 +110,7 @@ fn Store.replace(edit self, file: NodeId, take bytes: List<u8>) {
 }
 
 fn Store.add(edit self, take addition: Addition) {
-  proved require @refusal_to_add(addition) is none
+  proved require @refusal(:add(addition)) is none
   claim @used == old @used + (old addition).content.size()
   claim keeps_open_files(old @nodes, @nodes) and keeps_looks(old @nodes, @nodes)
   claim stays_within(:add(old addition), old self, self)
@@ -121,7 +121,7 @@ fn Store.add(edit self, take addition: Addition) {
   Addition { place, below, content } = take addition
   var next = place
   for count, name in below {
-    invariant @refusal_to_name(next) is none and @used == old @used
+    invariant @refusal_to_name(next) is none and not is_too_long(next.name) and @used == old @used
     invariant keeps_read_only(old @nodes, @nodes)
     invariant keeps_open_files(old @nodes, @nodes)
     invariant keeps_looks(old @nodes, @nodes) and every id, _ in old @nodes { @nodes.has(id) }
@@ -156,7 +156,7 @@ fn Store.add(edit self, take addition: Addition) {
 }
 
 fn Store.insert(edit self, place: Place, take content: Content) -> NodeId {
-  proved require @refusal_to_name(place) is none
+  proved require @refusal_to_name(place) is none and not is_too_long(place.name)
   claim every address: Address {
     entry_by(@nodes, address.names)
       == if ends_at(old @nodes, address.names, place) {
@@ -244,7 +244,7 @@ fn Store.unlink(edit self, id: NodeId) {
 }
 
 fn Store.relocate(edit self, id: NodeId, to: Place) {
-  proved require @refusal_to_name(to) is none and not @is_pinned(id)
+  proved require @refusal_to_name(to) is none and not is_too_long(to.name) and not @is_pinned(id)
   proved require not lies_within(@nodes, @ranks, to.folder, id)
   claim keeps_places_but(id, old self, self) and @nodes.has(id) and @used == old @used
   claim relinks_only(old @nodes, @nodes, (old self).place(id), to)

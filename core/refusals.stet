@@ -4,8 +4,13 @@ part of store
 // Returns why an effect can't be applied, or none if it can. Claims call this, so it can't panic,
 // and says `:missing` for an unknown id, which only a bug in a plan could give it.
 pub fn Store.refusal(self, effect: Effect) -> Reason? {
+  // A folder that was moved into itself would be cut off from the root.
+  if effect is :move(id, to) and @is_within(to.folder, id) { return :invalid }
+
+  // This comes after all that can be wrong with a path, and before any `:read_only`.
+  if effect.makes_too_long_a_name() { return :name_too_long }
   match effect {
-    :add(addition) => @refusal_to_add(addition)
+    :add(addition) => @refusal_to_name(addition.place)
     :splice(splice) => @refusal_to_splice(splice)
     :replace(file, _) => @refusal_to_replace(file)
     :remove(ids) => if ids.any(id => @is_pinned(id)) { :read_only } else { none }
@@ -14,17 +19,17 @@ pub fn Store.refusal(self, effect: Effect) -> Reason? {
   }
 }
 
-fn Store.refusal_to_add(self, addition: Addition) -> Reason? {
-  if addition.below.any(name => paths.is_too_long(name)) { return :name_too_long }
-  @refusal_to_name(addition.place)
+fn Effect.makes_too_long_a_name(self) -> Bool {
+  match self {
+    :add(addition) =>
+      is_too_long(addition.place.name) or addition.below.any(name => is_too_long(name))
+    :move(_, to) => is_too_long(to.name)
+    :splice(_) | :replace(_, _) | :remove(_) | :leave(_) => false
+  }
 }
 
 fn Store.refusal_to_move(self, id: NodeId, to: Place) -> Reason? {
   node = @nodes.get(id) else return :missing
-
-  // A folder that was moved into itself would be cut off from the root.
-  if @is_within(to.folder, id) { return :invalid }
-  if paths.is_too_long(to.name) { return :name_too_long }
   if @is_pinned(id) { return :read_only }
   replaced = @at(to) else return @refusal_to_name(to)
   target = @nodes.get(replaced) else return :missing
@@ -51,7 +56,6 @@ fn Store.refusal_to_name(self, place: Place) -> Reason? {
   folder = @nodes.get(place.folder) else return :missing
   if folder.content is not :folder { return :not_folder }
   if folder.children.has(place.name) { return :exists }
-  if paths.is_too_long(place.name) { return :name_too_long }
   if folder.is_read_only { :read_only } else { none }
 }
 

@@ -8,7 +8,7 @@ part effects, refusals, applying, rebuilding
 // These parts are only for claims and proofs.
 part terms, addresses, ranks, footprints
 
-import ./paths { Address, spelled }
+import ./paths { Address, is_too_long, spelled }
 import ./reasons { Reason }
 
 pub type NodeId = distinct Int
