@@ -99,7 +99,7 @@ fn Store.replace(edit self, file: NodeId, take bytes: List<u8>) {
   claim adds_only_file(old bytes, old self, self)
   claim (old self).place(file) is some(taken) and adds_at(taken, old self, self)
 
-  place = @place_of(file)
+  place = @place_or_panic(file)
   @unlink(file)
   spec between = self
   prove every address: Address {
@@ -230,7 +230,7 @@ fn Store.unlink(edit self, id: NodeId) {
   claim keeps_places_but(id, old self, self) and @nodes.has(id) == ((old @nodes)[id].open_count > 0)
   claim @used == old @used - if @nodes.has(id) { 0 } else { (old @nodes)[id].content.size() }
 
-  place = @place_of(id)
+  place = @place_or_panic(id)
   last_path: Text? = if @nodes[id].open_count > 0 { @path_to(place) } else { none }
   @nodes[place.folder].children.swap_remove(place.name)
   edit node = @nodes[id]
@@ -251,7 +251,7 @@ fn Store.relocate(edit self, id: NodeId, to: Place) {
   claim keeps_open_files(old @nodes, @nodes) and keeps_looks(old @nodes, @nodes)
 
   @ranks = proof_only(raised(@nodes, @ranks, id, rank_of(@ranks, to.folder) + 1))
-  from = @place_of(id)
+  from = @place_or_panic(id)
   @nodes[from.folder].children.swap_remove(from.name)
   @nodes[to.folder].children[to.name] = id
   @nodes[id].place = to

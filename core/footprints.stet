@@ -204,8 +204,6 @@ spec fn is_place(place: Place?, folder: NodeId, name: Text) -> Bool {
   place is some(known) and known.folder == folder and known.name == name
 }
 
-pub spec fn Store.place(self, id: NodeId) -> Place? { (try @nodes.get(id)).place }
-
 spec fn is_leaf(nodes: Map<NodeId, Node>, entry: NodeId?) -> Bool {
   if entry is some(id) and nodes.get(id) is some(node) { node.children.is_empty() } else { true }
 }

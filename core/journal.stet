@@ -116,7 +116,7 @@ spec fn Journal.would_lose(self, store: Store, id: NodeId) -> Bool {
 fn Journal.observe_departure(edit self, store: Store, id: NodeId) {
   proved require @tracks(store)
 
-  place = store.place_of(id)
+  place = store.place_or_panic(id)
   @changed_folders.add(place.folder)
   if Int(id) < @first_new_id and not @former_places.has(id) { @former_places[id] = place }
 }

@@ -141,7 +141,7 @@ pub fn slot(store: Store, path: Str) -> Slot? fails Reason {
 
   route = follow(store, paths.without_end_slashes(path), :keep)
   place = match route.end {
-    :found(id) => store.place_of(id)
+    :found(id) => store.place_or_panic(id)
     :missing(gap) if gap.below.is_empty() => gap.place
     :missing(_) => fail :missing
   }

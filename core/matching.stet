@@ -97,5 +97,5 @@ pub fn target_for_deleted(store: Store, path: Str, last_path: Str) -> Text? {
 // Whether an entry is a file or a link, at or above a real path.
 fn is_in_the_way(store: Store, id: NodeId, real_path: Str) -> Bool {
   store.node(id).content is not :folder
-    and paths.is_within(real_path, store.path_to(store.place_of(id)))
+    and paths.is_within(real_path, store.path_to(store.place_or_panic(id)))
 }

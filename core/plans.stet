@@ -36,8 +36,8 @@ pub fn touched_by(store: Store, effect: Effect) -> List<Text> {
     }
     :splice(splice) => paths_of(store, splice.file)
     :replace(file, _) => paths_of(store, file)
-    :remove(ids) => ids.map(id => store.path_to(store.place_of(id)))
-    :move(id, to) => [store.path_to(store.place_of(id)), store.path_to(to)]
+    :remove(ids) => ids.map(id => store.path_to(store.place_or_panic(id)))
+    :move(id, to) => [store.path_to(store.place_or_panic(id)), store.path_to(to)]
     :leave(_) => []
   }
 }
@@ -184,7 +184,7 @@ pub fn open(store: Store, path: Str, mode: OpenMode) -> (Plan, Place) fails Reas
         :leave(file)
       }
 
-      (Plan { effect, links: route.links }, store.place_of(file))
+      (Plan { effect, links: route.links }, store.place_or_panic(file))
     }
     :missing(gap) => {
       if mode is :read | :update or not gap.below.is_empty() { fail :missing }

@@ -125,7 +125,11 @@ fn entry_at(nodes: Map<NodeId, Node>, place: Place) -> NodeId? {
   (try nodes.get(place.folder)).children.get(place.name)
 }
 
-pub fn Store.place_of(self, id: NodeId) -> Place {
+// An entry's place, for claims. The root, a deleted file and an unknown id have none.
+pub spec fn Store.place(self, id: NodeId) -> Place? { (try @nodes.get(id)).place }
+
+// Returns the place of an entry that's known to have one.
+pub fn Store.place_or_panic(self, id: NodeId) -> Place {
   @nodes[id].place else panic("the entry is neither the root nor deleted")
 }
 
