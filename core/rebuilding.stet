@@ -3,11 +3,6 @@ part of store
 
 pub data Entry { content: Content, place: Place?, is_read_only: Bool = false }
 
-// Whether two entries hold the same thing, apart from a file's bytes.
-pub spec fn is_same_sort(a: Content, b: Content) -> Bool {
-  a == b or (a is :file(_) and b is :file(_))
-}
-
 pub spec fn Store.is_named(self, id: NodeId) -> Bool { id == root or @place(id) is not none }
 
 // Whether a table has just this store's named entries, as they are apart from the files' bytes.

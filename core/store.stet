@@ -6,7 +6,7 @@
 part effects, refusals, applying, rebuilding
 
 // These parts are only for claims and proofs.
-part terms, addresses, ranks, footprints
+part terms, addresses, ranks, footprints, transitions, new_files
 
 import ./paths { Address, is_too_long, spelled }
 import ./reasons { Reason }

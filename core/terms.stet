@@ -13,6 +13,11 @@ pub spec fn Store.held_by(self, id: NodeId) -> [u8] {
   if @nodes.get(id) is some(node) and node.content is :file(bytes) { bytes } else { [] }
 }
 
+// Whether two entries hold the same thing, apart from a file's bytes.
+pub spec fn is_same_sort(a: Content, b: Content) -> Bool {
+  a == b or (a is :file(_) and b is :file(_))
+}
+
 // Each read-only entry still has the same name in the same folder, and holds the same things.
 spec fn keeps_read_only(before: Map<NodeId, Node>, after: Map<NodeId, Node>) -> Bool {
   every id, was in before {
@@ -41,5 +46,21 @@ spec fn keeps_open_files(before: Map<NodeId, Node>, after: Map<NodeId, Node>) ->
     if was.open_count > 0 {
       after.get(id) is some(now) and now.content == was.content and now.open_count == was.open_count
     }
+  }
+}
+
+// Whether each entry that's in both has the same content, and is no more or less read-only.
+spec fn keeps_looks(before: Map<NodeId, Node>, after: Map<NodeId, Node>) -> Bool {
+  every id, _ in after {
+    if before.has(id) { look_alike(before.get(id), after.get(id)) }
+  }
+}
+
+// Whether all entries but one are there or not as they were, and in the same places.
+spec fn keeps_places_but(id: NodeId, before: Store, after: Store) -> Bool {
+  after.next_id == before.next_id and every other: NodeId {
+    other == id
+      or (after.nodes.has(other) == before.nodes.has(other)
+        and after.place(other) == before.place(other))
   }
 }
