@@ -45,13 +45,16 @@ pub fn random_fault(edit rng: random.Rng, path: Str, may_cut_power: Bool) -> Fau
   }
 }
 
-// Returns up to three paths to permit, each as it's spelled and as the real path that it leads to.
-pub fn random_permitted(edit rng: random.Rng, edit model: Model) -> List<(Text, Text)> {
-  var permitted = List<(Text, Text)>()
+// A path to permit, and the real path that it leads to.
+pub data Permitted { spelled: Text, real: Text }
+
+// Returns up to three paths to permit.
+pub fn random_permitted(edit rng: random.Rng, model: Model) -> List<Permitted> {
+  var permitted = List<Permitted>()
   for _ in 0..rng.below(4) {
     path = random_path(edit rng)
     real_path = model.destination(path, true) catch _ { continue }
-    permitted.push((path, real_path))
+    permitted.push(Permitted { spelled: path, real: real_path })
   }
 
   permitted

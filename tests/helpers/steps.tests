@@ -2,46 +2,47 @@
 import faketree { Error, Handle, OpenMode, Operation, Reason, Run, Stat }
 import ../model/files { Model }
 
-pub type Action =
-  | read
-  | read_link
-  | real_path
-  | list
-  | stat
-  | stat_no_follow
-  | write
-  | copy_file
-  | make_folder
-  | make_folders
-  | make_link
-  | remove
-  | remove_folder
-  | remove_tree
-  | rename
-  | open
-  | read_at
-  | size
-  | write_at
-  | append
-  | resize
-  | close
-  | sync
-  | sync_handle
-  | script
+// What an action can change. Only some change names, and others change a file's bytes, the open
+// handles or what's saved.
+pub type Changes = nothing | names | other_things
 
-pub fn is_by_handle(action: Action) -> Bool {
-  action is :read_at | :size | :write_at | :append | :resize | :close | :sync_handle
+pub table Action | is_by_handle: Bool | changes: Changes {
+  read           | false              | :nothing
+  read_link      | false              | :nothing
+  real_path      | false              | :nothing
+  list           | false              | :nothing
+  stat           | false              | :nothing
+  stat_no_follow | false              | :nothing
+  write          | false              | :names
+  copy_file      | false              | :names
+  make_folder    | false              | :names
+  make_folders   | false              | :names
+  make_link      | false              | :names
+  remove         | false              | :names
+  remove_folder  | false              | :names
+  remove_tree    | false              | :names
+  rename         | false              | :names
+  open           | false              | :names
+  read_at        | true               | :nothing
+  size           | true               | :nothing
+  write_at       | true               | :other_things
+  append         | true               | :other_things
+  resize         | true               | :other_things
+  close          | true               | :other_things
+  sync           | false              | :other_things
+  sync_handle    | true               | :other_things
+  script         | false              | :nothing
 }
 
 // Each action uses the fields that it needs. `handle` counts the handles ever opened.
 pub data Step {
   action: Action,
-  path: Text,
-  other: Text,
-  bytes: List<u8>,
-  number: Size,
-  mode: OpenMode,
-  handle: Int,
+  path: Text = "",
+  other: Text = "",
+  bytes: List<u8> = [],
+  number: Size = 0,
+  mode: OpenMode = :read,
+  handle: Int = 0,
 }
 
 pub fn Step.operation(self) -> Operation {
@@ -52,7 +53,7 @@ pub fn Step.operation(self) -> Operation {
 
 // Returns the path that a step's error or escape should have.
 pub fn Step.given_path(self, model: Model, is_power_cut: Bool) -> Text {
-  if is_by_handle(@action) {
+  if @action.is_by_handle {
     return model.handles[@handle]?.path else "handle {@handle + 1}"
   }
 

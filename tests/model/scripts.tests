@@ -1,6 +1,6 @@
 // A plain model of scripted errors, in which each fault counts down.
 import faketree { Error, Fault, Operation }
-import ../helpers/steps { Step, is_by_handle }
+import ../helpers/steps { Step }
 import ./files { Model, Trail, is_under }
 
 data Countdown { fault: Fault, to_pass: Int, to_strike: Int, has_struck: Bool = false }
@@ -51,7 +51,7 @@ fn reach_of(step: Step, model: Model, trail: Trail) -> Reach {
   }
 
   if not trail.touched.is_empty() { return Reach { paths: trail.touched.keys() } }
-  if is_by_handle(step.action) {
+  if step.action.is_by_handle {
     if model.deleted_at(step.handle) is some(path) {
       return Reach { paths: [path], is_deleted: true }
     }
