@@ -1,7 +1,10 @@
 # faketree
-An in-memory file system for testing an installer, an exporter or a cleanup routine. It has folders, files, symbolic links, open handles, read-only entries, a quota, scripted errors and power cuts. Afterward it reports what the code changed, what it left open, whether it wrote anywhere that it wasn't permitted to, and what would survive a loss of power.
+faketree is an in-memory file system for testing code that changes files, such as an installer, an exporter or a cleanup routine. It has folders, files, symbolic links, open handles, read-only entries, a quota, scripted errors and power cuts.
 
-Add it to your project with `stet add DIR scope/faketree`, where DIR is this folder. It needs no grants.
+A test builds a **Tree**, starts a **Run** on it, and passes the run to the code in place of a disk. Afterward the run's **Report** says what the code changed, what it left open, and whether it wrote outside the folders that it was permitted, which is called an **escape**. The run can also show what would survive a loss of power.
+
+## A first test
+In your own Stet project, run `stet add DIR scope/faketree`, where DIR is this folder. The package needs no grants. Then save this as tests/install.tests, and run `stet test`.
 
 ```stet
 import scope/faketree { Error, Fault, Run, Tree }
@@ -39,10 +42,10 @@ test "the disk fills up at the second write" {
 
 **A write outside the permitted folders isn't refused.** It goes through, as it would on a real disk, so end a test with `expect run.report().is_clean()`.
 
-The fake doesn't intercept std's `io`. Code that also has to run on a real disk reaches files through a port of its own, and the test provides that port from a Run. demo/ does this for an installer, in about 20 lines (demo/fake_storage.stet), and demo/main.tests cuts its power. Build it with `stet build demo/main.stet -o tmp/demo`, and run tmp/demo to see four reports.
+The fake doesn't intercept std's `io`. Code that also has to run on a real disk reaches files through a port of its own, and the test provides that port from a Run. demo/ does this for an installer, in about 20 lines (demo/fake_storage.stet), and demo/main.tests cuts its power. In this folder, `stet run demo/main.stet` prints four of its reports.
 
 ## The calls
-Paths are resolved as on Linux. A refused call fails with `Error { operation, path, reason }`. The comment on each call has its details.
+Paths are resolved as on Linux, and an entry's real path is the one with no links or dots in it. A refused call fails with `Error { operation, path, reason }`. The comment on each call has its details.
 
 A call that would make a name of more than 255 bytes gives `:name_too_long`, even if that's a folder along the way or comes from a link's target. That reason comes after a path's others, and just before `:read_only` and `:full`. Looking for such a name finds nothing, and a whole path or a link's target may be any length.
 
@@ -55,11 +58,9 @@ A call that would make a name of more than 255 bytes gives `:name_too_long`, eve
 | Use a handle | `open(path, mode)`, `read_at`, `write_at`, `append`, `resize`, `size`, `close` |
 | Save to the disk | `sync(path)`, `sync_handle(handle)` |
 | Measure space | `run.tree.used_space()`, `run.free_space()` |
-| Script an error | `run.script(Fault { reason, operations, path, after, times })`, where each field is optional |
+| Script an error | `run.script(fault)` |
 | Judge the run | `run.report()`, which also prints |
 | See what a power cut would leave | `run.survivors()` |
-
-For a scripted error, a deleted file that's still open is at the real path that it had when it lost its name.
 
 The modes of `open` are `:read`, `:update`, `:open_or_create`, `:create` and `:create_new`. Look at a run's files through `run.tree`, which no scripted error strikes. `run.tree.start(…)` begins a second run where the first left off. To add to the tree in between, copy it. A quota belongs to its run, so only the next `start` checks those bytes, against its own.
 
@@ -75,6 +76,9 @@ The modes of `open` are `:read`, `:update`, `:open_or_create`, `:create` and `:c
 `is_clean()` says that there are no forbidden changes, escapes or open handles. After a power cut, open handles don't count.
 
 A report prints as one line for each item. Wherever a report, an item or an error prints a path, a newline prints as `\n` and a carriage return as `\r`. Nothing else is changed, not even a backslash, so look at the fields for the real name.
+
+## Scripted errors
+A script, a scripted error and a fault are the same thing: an error that the test tells a run to give. `run.script(Fault { reason, operations, path, after, times })` adds one, and each field is optional. It matches a call of one of those `operations` that lands at or below that `path`. It lets `after` such calls through, and then strikes `times` of them with its `reason`. The comments in faults.stet give the defaults.
 
 ## Copies
 `run.copy_file(from, to)` follows links in both paths, and makes a new, writable file where `write` would put one. A file that's already there is replaced, as by a rename, and its space goes to the copy. But if that file is open, it keeps its bytes and its space until it's closed, so the copy needs room for all of its own.
@@ -92,7 +96,7 @@ The first kind of error has the path `from`. Every other has the path `to`, even
 It's one call, `:copy_file`, so `Fault { operations: [:copy_file], after: 2 }` strikes the third copy. A script with a path matches it if either end is at or below that path. A copy saves nothing: for a power cut it's a new file, in a folder that has changed.
 
 ## Power cuts
-Script the reason `:power_cut`, and once it has struck, every later call gives it too, even `close`. This test cuts the power at each call in turn, until a run gets to its end:
+Script the reason `:power_cut`, and once it has struck, every later call gives it too, even `close`. This test goes in the same file as the first. It cuts the power at each call in turn, until a run gets to its end:
 
 ```stet
 fn upgrade(edit files: Run) {
@@ -146,37 +150,36 @@ The first three can let faulty code pass.
 - What could survive a power cut takes memory too, though no space: saved bytes that were overwritten, until their file is synced, and a deleted file whose name was saved, until names are saved again. `survivors()` makes six whole trees.
 
 ## What's proved
-Unless a rule below says otherwise, three things are only tested: where a path leads (a permitted one too), which calls are refused, and that a call on a path makes the change that it was asked for. The proofs also don't rule out a panic, or a hang anywhere but in resolving a path. The package's own assumptions, such as that no name has a slash in it, are checked on every call and would panic.
+These hold for every tree and every run. They take as given where each path leads, which is only tested.
 
-- **Refusals.** A refused call leaves the tree and its handles as they were, and saves nothing, whether it was refused by a rule or by a script.
+- **Refusals.** A refused call leaves the tree and its handles as they were, and saves nothing.
 - **Space.** `used_space` equals the bytes in the files that are still named or open. A run never uses more than its quota, and `free_space` is the rest. Building a tree is never refused for space.
-- **Open files.** Deleting, moving or replacing an open file leaves its bytes with its handles, until the last is closed. With no error scripted and the power on, a deleted file can still be read, and written if the handle may write and the bytes fit. That `open` only empties a file in the mode `:create` is only tested.
-- **Reads and writes by a handle.** `read_at` returns the file's bytes. `write_at`, `append` and `resize` need a handle that may write, leave just the bytes that they should, and change no other file.
-- **Copies.** A copy that succeeds is a new, writable file with exactly its source's bytes. Nothing else in the tree changes, including its source. That it only needs room for the difference in size is only tested.
-- **Stray handles.** Until the power is cut, a handle that isn't open in a run gives `:closed` there. Another run's handle can only be taken for one that was opened by the same path, and only if both may write or neither may.
-- **Read-only entries.** Each keeps its name and stays in its folder, though that folder can be moved. A read-only file keeps its bytes, and a link its target. A read-only folder keeps its entries, but the files in it can still be written. That `make_read_only` marks its entry is only tested.
-- **Names.** No tree or outcome has a name of more than 255 bytes. That a shorter one is accepted, and which reason a longer one gets, are only tested.
-- **Links.** Resolving a path always ends, whatever the links are. That a loop gives `:link_loop`, and that nothing else does, is only tested.
-- **Escapes.** If a call changes what's at a real path outside the permitted folders, the report has an escape for that path, even if the change is undone later. For a rename, the escape may be for a folder above it. Reporting a write, copy or rename that leaves the same bytes there is only tested.
-- **No false escapes, in part.** A permitted path is never reported as an escape. That a call did touch each path that it's blamed for is only tested, as are an escape's operation, given path and links.
-- **Changes.** `changes` has each real path that differs from the start, as added, removed or modified, and no other. `forbidden_changes` has just those outside the permitted folders, and each is at or below an escape. That no path is listed twice is only tested.
-- **Open handles.** `open_handles` has each handle that wasn't closed, in the order that they were opened, with its path, whether it may write, and where its file is now.
-- **A clean report.** `is_clean()` is true just when there's no escape, and either no handle is open or the power was cut. Then nothing outside the permitted folders differs from the start.
-- **Printing.** A printed report has one line for each item, and no carriage return. What each line says is only tested, and so is how an error prints.
-- **The cut.** Once the report has a `power_cut`, every call that can be refused gives `:power_cut`, and changes nothing, not even a script's count. The operation and path of those errors are only tested.
-- **Syncs.** Only a sync saves anything, and it changes neither the tree nor the escapes. Syncing a file saves just its bytes. Syncing a folder saves either every name or nothing, and which of those it does is only tested.
-- **Outcomes.** There are six, in the order given, with nothing open. Each has just the saved or the latest names, as it says, with their links and read-only marks. In the four that aren't torn, each file has its saved or its latest bytes, as the outcome says. What a torn file holds is only tested, and so are the latest bytes of a deleted file that comes back.
-- **What's saved survives.** A file whose name and bytes were saved is whole and in its place in all six outcomes, until a call writes, moves, replaces or deletes it, or moves a folder above it. That opening a file doesn't count as writing it, except with `:create`, is only tested.
-- **Nothing outside is lost.** Outside the permitted folders, no outcome differs from the start, except at or below an escape.
+- **Open files.** An open file keeps its bytes when it's deleted, moved or replaced. With no error scripted and the power on, a deleted file can still be read, and written if its handle may write and the bytes fit.
+- **Handles.** `read_at` returns the file's bytes. `write_at`, `append` and `resize` need a handle that may write, leave just the bytes that they should, and change no other file. Until the power is cut, a handle that isn't open gives `:closed`. Another run's handle is only ever taken for one that was opened by the same path, with the same right to write.
+- **Copies.** A copy that succeeds is a new, writable file with exactly its source's bytes, and nothing else changes.
+- **Read-only entries.** Each keeps its name, its folder, and its bytes, target or entries.
+- **Paths.** Resolving a path always ends. No tree or outcome has a name of more than 255 bytes.
+- **Escapes.** If a call changes what's at a real path outside the permitted folders, the report has an escape for that path, or after a rename for it or a folder above it. A permitted path is never an escape.
+- **The report.** `changes` has just the real paths that differ from the start. `forbidden_changes` has just those that are outside, and each is at or below an escape. `open_handles` has just the open handles, in order, with where their files are. A printed report has one line for each item.
+- **A clean report.** `is_clean()` is true just when there's no escape, and either no handle is open or the power was cut. Then nothing outside differs from the start.
+- **The cut.** After a power cut, every call that can be refused gives `:power_cut`, and changes nothing.
+- **Syncs.** Only a sync saves anything, and it doesn't change the tree. Syncing a file saves just its bytes, and syncing a folder saves every name or nothing.
+- **Outcomes.** There are six, in the order given, with nothing open. Each has just the saved or the latest names, as it says. In the two with `:saved` bytes, every file has its saved bytes. In the two with `:latest` bytes, every file that the run still holds has its latest ones.
+- **What survives.** A file whose name and bytes were saved is whole and in its place in all six outcomes, until a call opens, writes, moves, replaces or deletes it, or moves a folder above it. No outcome differs from the start outside the permitted folders, except at or below an escape.
 
 ## What's only tested
-Besides what's named above, these are only tested: why a call is refused, which call a scripted error strikes (on a deleted file too), and how long calls take. Each has examples, and there are these wider tests:
-- Each kind of call is tried for its name, its escape and its scripted errors (tests/every_call.tests).
-- Random runs, with up to three permitted paths and random scripted errors, are compared with a plain model after every call (tests/random_runs.tests). That covers each answer or error, the whole tree and the whole report, apart from the order of one call's escapes. Some of their names have 255 or 256 bytes. Other random runs script an error where each deleted file was, or keep many scripts waiting, or compare a script at "/" with one that has no path, or compare all six outcomes with the model's, after every change, or copy each entry of a tree to each other one.
-- About 45,000 random calls on paths, none of them copies, are compared with a real Linux disk (test/against_linux.py). Where two errors apply to one call, or a file to be written has a slash after its name, it only asks that both refuse.
-- Trees with 200,000 files, handles or chained links, or 5,000 levels, take about two seconds each or less (test/large.stet). So do 20,000 synced files in such a tree, with their outcomes, a million synced appends, and 200,000 copies, waiting scripts or permitted paths.
-- Freed space gives its memory back, unless a power cut could bring it back, and a spent fault costs no time (tests/long_runs.tests).
-- Thousands of scripts can wait at once, for each of 45 ways to install files and aim scripts at them (tests/many_scripts.tests). That a waiting script is found wherever its path now leads is tested on random trees (core/watchlist.tests). Calls also stay quick beside 100,000 permitted paths of each of five kinds (tests/many_permitted.tests).
+Nothing in this list is proved.
+
+- **Paths.** Tests check where each path leads, including a permitted one, and that just the loops of links give `:link_loop`.
+- **Refusals.** They check which calls are refused, and each error's reason, operation and path. That includes how much room a copy needs.
+- **Calls on paths.** They check that each gives the right answer, or makes the change that it was asked for. That includes marking an entry read-only, and that `open` leaves an existing file as it was, except with `:create`.
+- **Scripts.** They check which call a script strikes, on a deleted file too.
+- **The report.** They check that a call touched each path that it's blamed for, and that rewriting the same bytes outside is an escape. They also check an escape's operation, given path and links, that no change is listed twice, and the words of all that's printed.
+- **Power cuts.** They check which folders' syncs save the names, what a torn file holds, and the latest bytes of a deleted file that comes back.
+- **Panics and hangs.** The proofs don't rule out a panic, or a hang anywhere but in resolving a path. The package's own assumptions, such as that no name has a slash in it, are checked on every call and would panic.
+- **Time and memory.** Trees with 200,000 files, handles, chained links, copies, waiting scripts or permitted paths take about two seconds each or less in an optimized build (test/large.stet). Freed space gives its memory back, unless a power cut could bring it back (tests/long_runs.tests).
+
+Besides examples, random runs are compared with a plain model after every call (tests/random_runs.tests, and the two beside it). About 45,000 random calls on paths, none of them copies, are also compared with a real Linux disk (test/against_linux.py). Where two errors apply to one call, or a file to be written has a slash after its name, that only asks that both refuse.
 
 ## Working on the package
 Check a change with `stet prove --thorough`, and then `stet test --thorough --scripts`. NOTES.md has the rules that it must keep.
@@ -185,7 +188,7 @@ Check a change with `stet prove --thorough`, and then `stet test --thorough --sc
 |-|-|
 | The top folder | The module that users import, which is faketree.stet and its parts |
 | core/ | The private modules that it's built on, with their own tests beside them |
-| tests/ | Tests of the package as a user sees it, which `stet test` runs. The code that they share is in tests/helpers/ |
+| tests/ | Tests of the package as a user sees it, which `stet test` runs. Their shared code is in tests/helpers/, and the plain model is in tests/model/ |
 | test/ | Programs that time a built package or compare it with a real disk. Stet looks for them under this name, and only runs them with `--scripts` |
-| against_linux/ | The fake's half of test/against_linux.py. It's outside test/, where Stet would take it for a script |
+| against_linux/ | The fake's half of test/against_linux.py. It's outside test/, since Stet expects to run each program there by itself |
 | demo/ | An installer that's tested through a port |
